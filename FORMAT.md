@@ -1,0 +1,32 @@
+# The volume's format
+
+An image is a file that stands for a disk. Numbers are unsigned and little-endian.
+
+    0        4096     8192
+    | header | backup | table | clusters | the rest of the disk |
+
+## The header
+It takes 512 bytes. The backup is read only if the first copy isn't valid.
+
+| Offset | Bytes | Field |
+|-:|-:|-|
+| 0 | 8 | `CHAINVOL` |
+| 8 | 4 | The size of a cluster: a power of two from 512 to 65536 |
+| 12 | 4 | The size of the table, in clusters |
+| 16 | 4 | How many numbers are retired |
+| 20 | 4 | How many clusters there are |
+| 508 | 4 | The CRC-32 of the bytes before it |
+
+## The table
+The table has an entry for each number from 2 up. The lowest numbers may be retired, so the cluster
+that follows the table has the number 2 + retired. An entry is 0 for a free cluster, 1 for the last
+of a chain, and otherwise the number of the next. An entry that has no cluster is 0.
+
+Entries are packed lowest bit first. Their width follows from the count of clusters:
+
+| Clusters | Bits |
+|-:|-:|
+| up to 254 | 8 |
+| up to 4,094 | 12 |
+| up to 65,534 | 16 |
+| up to 4,294,967,294 | 32 |

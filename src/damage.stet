@@ -1,0 +1,10 @@
+// What can be wrong with an image. Every reader fails with one of these.
+
+pub table Damage | message: LogLine {
+  no_header      | "this isn't a volume, or both copies of its header are damaged"
+  cut_short      | "the image is shorter than its volume"
+}
+
+pub Damage is Shown {
+  fn text(self) -> LogLine { @message }
+}

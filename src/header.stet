@@ -1,0 +1,51 @@
+// The sector that describes a volume. FORMAT.md lists its fields.
+
+must not panic
+
+import crc
+import ./layout { ClusterSize, Count, Layout, is_possible }
+
+pub const sector_size = 512
+pub type Sector = [u8; sector_size]
+
+const magic = "CHAINVOL"
+const checksum_at = sector_size - 4
+
+pub data Header { layout: Layout }
+
+pub fn Header.encode(self) -> Sector {
+  var sector = @fields()
+  sector.store_le32(checksum_at, checksum(sector))
+  sector
+}
+
+// Returns none unless the sector is a whole header, of a volume that could exist.
+pub fn Header.decode(sector: Sector) -> Header? {
+  if not sector.starts_with(magic) or sector.load_le32(checksum_at) != checksum(sector) {
+    return none
+  }
+
+  from_fields(sector)
+}
+
+fn checksum(sector: Sector) -> u32 { crc.crc32(0, sector[..checksum_at]) }
+
+fn Header.fields(self) -> Sector {
+  var sector = [u8(0); sector_size]
+  sector[..8].copy_from(magic)
+  sector.store_le32(8, u32(@layout.cluster_size))
+  sector.store_le32(12, u32(@layout.table_clusters))
+  sector.store_le32(16, u32(@layout.retired))
+  sector.store_le32(20, u32(@layout.cluster_count))
+  sector
+}
+
+fn from_fields(sector: Sector) -> Header? {
+  cluster_size = try ClusterSize.of(sector.load_le32(8))
+  table_clusters = try Count.of(sector.load_le32(12))
+  retired = try Count.of(sector.load_le32(16))
+  cluster_count = try Count.of(sector.load_le32(20))
+  if not is_possible(cluster_size, table_clusters, retired, cluster_count) { return none }
+
+  Header { layout: Layout { cluster_size, table_clusters, retired, cluster_count } }
+}

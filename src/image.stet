@@ -1,0 +1,45 @@
+// The simulated disk, which is a file, and the two copies of the header that it begins with.
+
+import io
+import ./damage { Damage }
+import ./header { Header, sector_size }
+
+const primary_at = 0
+const backup_at = 4096
+
+// The most that's read or written at once. It's a whole number of clusters of any size.
+pub const buffer_size = 256 * 1024
+
+pub fn new_buffer() -> List<u8> { List.filled(buffer_size, u8(0)) }
+
+// Readers share an image with each other, and wait for a writer.
+pub fn open_to_read(path: Path) -> io.File {
+  file = io.open(path)
+  file.lock(shared: true)
+  file
+}
+
+pub fn read_into(file: io.File, at: Int, edit buffer: [u8]) {
+  if file.read_at(at, edit buffer) < buffer.size { fail Damage.cut_short }
+}
+
+pub fn read_header(file: io.File) -> Header {
+  if header_at(file, primary_at) is some(primary) { return primary }
+  header_at(file, backup_at) else fail Damage.no_header
+}
+
+// Replaces the header durably. The copy that readers rely on is written last, so that wherever a
+// write is torn, they get either the old header or the new one.
+pub fn write_header(file: io.File, header: Header) {
+  is_primary_whole = header_at(file, primary_at) is not none
+  order = if is_primary_whole { [backup_at, primary_at] } else { [primary_at, backup_at] }
+  for at in order {
+    file.write_at(at, header.encode())
+    file.sync()
+  }
+}
+
+fn header_at(file: io.File, at: Int) -> Header? {
+  var sector = [u8(0); sector_size]
+  if file.read_at(at, edit sector) < sector_size { none } else { Header.decode(sector) }
+}
