@@ -3,6 +3,8 @@
 pub table Damage | message: LogLine {
   no_header      | "this isn't a volume, or both copies of its header are damaged"
   cut_short      | "the image is shorter than its volume"
+  stray_link     | "the table links to a cluster that the volume doesn't have"
+  broken_chain   | "a chain of clusters doesn't match the size that's recorded for it"
 }
 
 pub Damage is Shown {
