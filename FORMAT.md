@@ -15,6 +15,8 @@ It takes 512 bytes. The backup is read only if the first copy isn't valid.
 | 12 | 4 | The size of the table, in clusters |
 | 16 | 4 | How many numbers are retired |
 | 20 | 4 | How many clusters there are |
+| 24 | 4 | The catalog's first cluster |
+| 28 | 8 | The catalog's size in bytes |
 | 508 | 4 | The CRC-32 of the bytes before it |
 
 ## The table
@@ -30,3 +32,14 @@ Entries are packed lowest bit first. Their width follows from the count of clust
 | up to 4,094 | 12 |
 | up to 65,534 | 16 |
 | up to 4,294,967,294 | 32 |
+
+## The catalog
+The catalog is a chain with a record for each file and folder. An empty chain's first cluster is 1.
+
+| Offset | Bytes | Field |
+|-:|-:|-|
+| 0 | 4 | The first cluster of its contents |
+| 4 | 2 | 0 for a file, or 1 for a folder |
+| 6 | 2 | The size of its name |
+| 8 | 8 | The size of its contents |
+| 16 | | Its name, which is a path such as `img/logo.png`, padded with zeros to a multiple of 16 bytes |

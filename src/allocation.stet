@@ -2,16 +2,13 @@
 
 import io
 import ./damage { Damage }
-import ./entries { Entry, end_of_chain, free, lowest_cluster }
+import ./entries { Chain, Entry, end_of_chain, free, lowest_cluster }
 import ./image
 import ./layout { Count, Layout, table_start }
 
 // At every width, this many entries fill a whole number of sectors.
 pub const page_entries = 1024
 pub const max_page_size = page_entries * 4
-
-// The clusters that hold `size` bytes. If that's none, `first` is `end_of_chain`.
-pub data Chain { first: Entry, size: Size }
 
 // Returns how many pages it takes to reach the last cluster's entry.
 pub fn page_count(layout: Layout) -> Size {

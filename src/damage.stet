@@ -5,6 +5,7 @@ pub table Damage | message: LogLine {
   cut_short      | "the image is shorter than its volume"
   stray_link     | "the table links to a cluster that the volume doesn't have"
   broken_chain   | "a chain of clusters doesn't match the size that's recorded for it"
+  bad_record     | "the catalog has a damaged record"
 }
 
 pub Damage is Shown {

@@ -11,6 +11,9 @@ pub const max_clusters = (1 << 32) - lowest_cluster
 
 pub type Entry = Int where 0 <= it < 1 << 32
 
+// The clusters that hold `size` bytes. If that's none, `first` is `end_of_chain`.
+pub data Chain { first: Entry, size: Size }
+
 // The number of bits in an entry.
 pub type Width = Int where it is 8 | 12 | 16 | 32
 

@@ -3,6 +3,7 @@
 must not panic
 
 import crc
+import ./entries { Chain }
 import ./layout { ClusterSize, Count, Layout, is_possible }
 
 pub const sector_size = 512
@@ -11,7 +12,7 @@ pub type Sector = [u8; sector_size]
 const magic = "CHAINVOL"
 const checksum_at = sector_size - 4
 
-pub data Header { layout: Layout }
+pub data Header { layout: Layout, catalog: Chain }
 
 pub fn Header.encode(self) -> Sector {
   var sector = @fields()
@@ -37,6 +38,8 @@ fn Header.fields(self) -> Sector {
   sector.store_le32(12, u32(@layout.table_clusters))
   sector.store_le32(16, u32(@layout.retired))
   sector.store_le32(20, u32(@layout.cluster_count))
+  sector.store_le32(24, u32(@catalog.first))
+  sector.store_le64(28, u64(@catalog.size))
   sector
 }
 
@@ -47,5 +50,8 @@ fn from_fields(sector: Sector) -> Header? {
   cluster_count = try Count.of(sector.load_le32(20))
   if not is_possible(cluster_size, table_clusters, retired, cluster_count) { return none }
 
-  Header { layout: Layout { cluster_size, table_clusters, retired, cluster_count } }
+  Header {
+    layout: Layout { cluster_size, table_clusters, retired, cluster_count },
+    catalog: Chain { first: sector.load_le32(24), size: try Size.of(sector.load_le64(28)) },
+  }
 }

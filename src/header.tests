@@ -1,5 +1,8 @@
 fn sample() -> Header {
-  Header { layout: Layout { cluster_size: 512, table_clusters: 1, retired: 4, cluster_count: 250 } }
+  Header {
+    layout: Layout { cluster_size: 512, table_clusters: 1, retired: 4, cluster_count: 250 },
+    catalog: Chain { first: 6, size: 32 },
+  }
 }
 
 test "a header reads back" (header: Header) { expect Header.decode(header.encode()) == header }

@@ -3,6 +3,7 @@
 import cli
 import io
 import settings
+import ./catalog
 import ./create { create_volume }
 import ./image
 import ./layout { ClusterSize }
@@ -11,17 +12,18 @@ import ./report
 // Enlarges a cluster-chain volume in place. An image is a file that simulates its disk.
 type Command =
   | create(image: cli.File, CreateOptions)  // make a new volume
-  | list(image: cli.File)                   // describe a volume
+  | list(image: cli.File)                   // describe a volume, and list its files
 
 data CreateOptions {
   size: ByteCount,                   // the disk's size, such as 1440K, 64M or 2G
+  from: cli.File?,                   // a folder to copy into the volume
   cluster_size: ClusterSize = 4096,  // a power of two from 512 to 65536
 }
 
 Command is cli.Cli
 
 CreateOptions is cli.Cli {
-  size as "--size SIZE", cluster_size as "--cluster-size BYTES"
+  size as "--size SIZE", from as "--from FOLDER", cluster_size as "--cluster-size BYTES"
 }
 
 type ByteCount { bytes: Size }
@@ -39,12 +41,17 @@ ByteCount is FromText {
 }
 
 fn list(path: Path) {
-  Console.print(report.describe(image.read_header(image.open_to_read(path)).layout))
+  file = image.open_to_read(path)
+  header = image.read_header(file)
+  Console.print(report.describe(header.layout))
+  catalog.each_record(file, header, record => Console.print(report.listing(record)))
 }
 
 fn run(command: Command) {
   match command {
-    :create(file, options) => create_volume(file.path(), options.size.bytes, options.cluster_size)
+    :create(file, options) => {
+      create_volume(file.path(), options.size.bytes, options.cluster_size, options.from?.path())
+    }
     :list(file) => list(file.path())
   }
 }

@@ -1,8 +1,31 @@
 // These tests run the real main on a simulated machine.
 import server/scenarios { CommandResult, read_file, run_command }
 
+const create_site = "create disk --size 64K --cluster-size 512 --from site"
+
+const site_listing = """
+             0  empty
+        folder  img
+          3889  img/bun.svg
+            15  index.html
+
+  """
+
+// No two of its clusters are alike.
+fn photo_text() -> Text { List.filled_by(1000, n => "{n}").join(" ") }
+
 fn with_tool(scene: fn()) {
-  scenarios.run(main, autostart: false, files: [("site/index.html", "<h1>Bakery</h1>")], scene)
+  photo = photo_text()
+  scenarios.run(
+    main,
+    autostart: false,
+    files: [
+      ("site/index.html", "<h1>Bakery</h1>"),
+      ("site/img/bun.svg", photo),
+      ("site/empty", ""),
+    ],
+    scene,
+  )
 }
 
 fn refusal(message: Str) -> CommandResult {
@@ -14,6 +37,22 @@ test "an empty volume is created and described" with scenarios {
     expect run_command("create disk --size 1M") == CommandResult {}
     expect run_command("list disk")
       == CommandResult { stdout: "253 clusters of 4096 bytes, with 8-bit entries\n" }
+  })
+}
+
+test "a folder is copied in and listed" with scenarios {
+  with_tool(() => {
+    expect run_command(create_site) == CommandResult {}
+    expect run_command("list disk")
+      == CommandResult { stdout: "111 clusters of 512 bytes, with 8-bit entries\n{site_listing}" }
+  })
+}
+
+test "the files have to fit, and may fill every cluster" with scenarios {
+  with_tool(() => {
+    expect run_command("create disk --size 20K --from site")
+      == refusal("the files don't fit in a volume of that size")
+    expect run_command("create disk --size 24K --from site") == CommandResult {}
   })
 }
 
