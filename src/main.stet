@@ -5,14 +5,16 @@ import io
 import settings
 import ./catalog
 import ./create { create_volume }
+import ./extract { extract_files }
 import ./image
 import ./layout { ClusterSize }
 import ./report
 
 // Enlarges a cluster-chain volume in place. An image is a file that simulates its disk.
 type Command =
-  | create(image: cli.File, CreateOptions)  // make a new volume
-  | list(image: cli.File)                   // describe a volume, and list its files
+  | create(image: cli.File, CreateOptions)      // make a new volume
+  | list(image: cli.File)                       // describe a volume, and list its files
+  | extract(image: cli.File, folder: cli.File)  // copy its files out into a folder
 
 data CreateOptions {
   size: ByteCount,                   // the disk's size, such as 1440K, 64M or 2G
@@ -47,12 +49,18 @@ fn list(path: Path) {
   catalog.each_record(file, header, record => Console.print(report.listing(record)))
 }
 
+fn extract(path: Path, folder: Path) {
+  file = image.open_to_read(path)
+  extract_files(file, image.read_header(file), folder)
+}
+
 fn run(command: Command) {
   match command {
     :create(file, options) => {
       create_volume(file.path(), options.size.bytes, options.cluster_size, options.from?.path())
     }
     :list(file) => list(file.path())
+    :extract(file, folder) => extract(file.path(), folder.path())
   }
 }
 

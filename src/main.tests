@@ -28,6 +28,14 @@ fn with_tool(scene: fn()) {
   )
 }
 
+fn expect_site_intact() {
+  expect run_command("list disk").stdout.ends_with("entries\n{site_listing}")
+  expect run_command("extract disk out") == CommandResult {}
+  expect read_file("out/index.html") == "<h1>Bakery</h1>"
+  expect read_file("out/img/bun.svg") == photo_text()
+  expect read_file("out/empty") == ""
+}
+
 fn refusal(message: Str) -> CommandResult {
   CommandResult { exit_code: 1, stderr: "volgrow: {message}\n" }
 }
@@ -40,11 +48,12 @@ test "an empty volume is created and described" with scenarios {
   })
 }
 
-test "a folder is copied in and listed" with scenarios {
+test "a folder is copied in, listed and copied out" with scenarios {
   with_tool(() => {
     expect run_command(create_site) == CommandResult {}
     expect run_command("list disk")
       == CommandResult { stdout: "111 clusters of 512 bytes, with 8-bit entries\n{site_listing}" }
+    expect_site_intact()
   })
 }
 

@@ -2,5 +2,22 @@
 # Tries the built program, $PROGRAM, on real files. It runs in an empty folder.
 set -eu
 
-"$PROGRAM" create disk --size 1M
-"$PROGRAM" list disk | grep -qx '253 clusters of 4096 bytes, with 8-bit entries'
+expect_site_intact() {
+  rm -rf out
+  "$PROGRAM" extract disk out
+  diff -r site out
+}
+
+mkdir -p site/img site/drafts
+seq 12000 > site/index.html
+seq 500 > "site/img/café menu.svg"
+echo odd > "site/$(printf 'not utf-8 \377')"
+: > site/empty
+
+"$PROGRAM" create disk --size 100K --cluster-size 512 --from site
+expect_site_intact
+
+ln -s index.html site/link
+if "$PROGRAM" create linked --size 1M --from site 2> err; then exit 1; fi
+grep -q 'neither a plain file nor a folder' err
+test ! -e linked

@@ -1,0 +1,141 @@
+// A slow, plain writer and reader of whole images. They're written from FORMAT.md, and call none of
+// the program's code.
+import crc
+import random
+
+pub data File { name: Text, contents: List<u8> }
+
+// What to build. The files take what's left once the catalog has its clusters, so late ones may be
+// cut short. Free clusters are full of junk.
+pub data Recipe {
+  clusters: Int,
+  file_sizes: List<Int>,
+  cluster_size: Int = 512,
+  retired: Int = 0,
+  scatter_seed: Int? = none,  // without one, the clusters are used from the front
+}
+
+pub data Volume {
+  cluster_size: Int,
+  clusters: Int,
+  width: Int,
+  table_end: Int,
+  files: List<File> = [],
+  // The number and the offset of each cluster in use: the catalog's in order, and then each file's.
+  places: List<(Int, Int)> = [],
+}
+
+fn width_of(clusters: Int) -> Int {
+  [8, 12, 16, 32].first_where(bits => clusters + 2 <= 1 << bits) else panic("too many clusters")
+}
+
+pub fn Recipe.image(self) -> List<u8> {
+  width = width_of(@clusters)
+  table_size = ((@retired + @clusters) * width).ceil_div(8).round_up(@cluster_size)
+  var unused = List.filled_by(@clusters, index => @retired + @clusters + 1 - index)
+  var rng = random.new(u64.wrap(@scatter_seed else 0))
+  if @scatter_seed is not none { rng.shuffle(edit unused) }
+
+  var image = List.filled(8192 + table_size, u8(0))
+  image.grow_by(@clusters * @cluster_size, 0xee)
+
+  // The names vary in size, so that some fill their last cell and some span two clusters.
+  names = List.filled_by(@file_sizes.size, index => "{index}".pad_end(index * 15 % 41 + 1, 'n'))
+  catalog_clusters = names.sum(name => 16 + name.size.round_up(16)).ceil_div(@cluster_size)
+  var records = List<u8>()
+  for index, name in names {
+    size = min(@file_sizes[index], (unused.size - catalog_clusters) * @cluster_size)
+    var contents = List.filled(size, u8.wrap(index))
+    for at in 0..size by 64 { contents[at] = u8(rng.below(256)) }
+    records.put_le32(u32(@write_chain(edit image, edit unused, contents)))
+    records.put_le16(0)
+    records.put_le16(u16(name.size))
+    records.put_le64(u64(size))
+    records.extend(name)
+    records.grow_to(records.size.round_up(16), 0)
+  }
+
+  var header = copy "CHAINVOL".bytes
+  for field in [@cluster_size, table_size / @cluster_size, @retired, @clusters] {
+    header.put_le32(u32(field))
+  }
+
+  header.put_le32(u32(@write_chain(edit image, edit unused, records)))
+  header.put_le64(u64(records.size))
+  header.grow_to(508, 0)
+  header.put_le32(crc.crc32(0, header))
+  for at in [0, 4096] { image[at..at + 512].copy_from(header) }
+  image
+}
+
+// Returns the chain's first cluster.
+fn Recipe.write_chain(self, edit image: List<u8>, edit unused: List<Int>, contents: [u8]) -> Int {
+  width = width_of(@clusters)
+  numbers = unused.split_off(unused.size - contents.size.ceil_div(@cluster_size)).reversed()
+  for index, number in numbers {
+    piece = contents[index * @cluster_size..].first_items(@cluster_size)
+    at = image.size - (@retired + @clusters + 2 - number) * @cluster_size
+    image[at..at + piece.size].copy_from(piece)
+
+    bit = (number - 2) * width
+    entry = u64(numbers.get(index + 1) else 1) << (bit % 8)
+    image.store_le64(8192 + bit / 8, image.load_le64(8192 + bit / 8) | entry)
+  }
+
+  numbers.first() else 1
+}
+
+// Fails the test unless the image is sound, with no cluster lost or in two chains.
+pub fn parse(image: [u8]) -> Volume {
+  header = if crc.crc32(0, image[..508]) == image.load_le32(508) { image } else { image[4096..] }
+  expect header.starts_with("CHAINVOL") and crc.crc32(0, header[..508]) == header.load_le32(508)
+
+  (cluster_size, clusters) = (Int(header.load_le32(8)), Int(header.load_le32(20)))
+  table_end = 8192 + Int(header.load_le32(12)) * cluster_size
+  first_number = 2 + Int(header.load_le32(16))
+  width = width_of(clusters)
+  expect table_end + clusters * cluster_size <= image.size
+
+  var links = List.filled_by((table_end - 8192) * 8 / width, index => {
+    bit = index * width
+    Int((image.load_le64(8192 + bit / 8) >> (bit % 8)) & ((u64(1) << width) - 1))
+  })
+
+  expect links.size >= first_number - 2 + clusters
+
+  var reader = Reader {
+    image,
+    links,
+    first_number,
+    volume: Volume { cluster_size, clusters, width, table_end },
+  }
+
+  records = reader.take_chain(header.load_le32(24), Int(header.load_le64(28)))
+  var at = 0
+  while at < records.size {
+    name = records[at + 16..at + 16 + records.load_le16(at + 6)].utf8_lossy()
+    contents = reader.take_chain(records.load_le32(at), Int(records.load_le64(at + 8)))
+    at += 16 + name.size.round_up(16)
+    reader.volume.files.push(File { name, contents })
+  }
+
+  expect reader.links.all(entry => entry == 0)
+  reader.volume
+}
+
+type Reader { image: [u8], links: List<Int>, first_number: Int, volume: Volume }
+
+// Clears each entry that it follows.
+fn Reader.take_chain(edit self, first: Int, size: Int) -> List<u8> {
+  var contents = List<u8>(), number = first
+  while contents.size < size {
+    expect @first_number <= number < @first_number + @volume.clusters
+    at = @volume.table_end + (number - @first_number) * @volume.cluster_size
+    @volume.places.push((number, at))
+    contents.extend(@image[at..at + min(@volume.cluster_size, size - contents.size)])
+    number = replace(edit @links[number - 2], 0)
+  }
+
+  expect number == 1
+  contents
+}
