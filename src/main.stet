@@ -9,11 +9,12 @@ import ./extract { extract_files }
 import ./image
 import ./layout { ClusterSize }
 import ./report
+import ./soundness
 
 // Enlarges a cluster-chain volume in place. An image is a file that simulates its disk.
 type Command =
   | create(image: cli.File, CreateOptions)      // make a new volume
-  | list(image: cli.File)                       // describe a volume, and list its files
+  | list(image: cli.File)                       // list a volume's files, and check it
   | extract(image: cli.File, folder: cli.File)  // copy its files out into a folder
 
 data CreateOptions {
@@ -47,6 +48,7 @@ fn list(path: Path) {
   header = image.read_header(file)
   Console.print(report.describe(header.layout))
   catalog.each_record(file, header, record => Console.print(report.listing(record)))
+  Console.print("{report.clusters(soundness.verify(file, header))} in use")
 }
 
 fn extract(path: Path, folder: Path) {

@@ -8,6 +8,7 @@ const site_listing = """
         folder  img
           3889  img/bun.svg
             15  index.html
+  10 clusters in use
 
   """
 
@@ -43,8 +44,9 @@ fn refusal(message: Str) -> CommandResult {
 test "an empty volume is created and described" with scenarios {
   with_tool(() => {
     expect run_command("create disk --size 1M") == CommandResult {}
-    expect run_command("list disk")
-      == CommandResult { stdout: "253 clusters of 4096 bytes, with 8-bit entries\n" }
+    expect run_command("list disk") == CommandResult {
+      stdout: "253 clusters of 4096 bytes, with 8-bit entries\n0 clusters in use\n",
+    }
   })
 }
 

@@ -5,8 +5,10 @@ import system
 import ./catalog { Record }
 import ./layout { Layout }
 
+pub fn clusters(count: Int) -> Text { count.with_noun("cluster", "clusters") }
+
 pub fn describe(layout: Layout) -> Text {
-  "{layout.cluster_count.with_noun("cluster", "clusters")} of {layout.cluster_size} bytes, "
+  "{clusters(layout.cluster_count)} of {layout.cluster_size} bytes, "
     + "with {layout.width()}-bit entries"
 }
 
