@@ -8,6 +8,7 @@ pub table Damage  | message: LogLine {
   bad_record      | "the catalog has a damaged record"
   shared_clusters | "two chains share a cluster"
   lost_clusters   | "some clusters are in use, but belong to no file"
+  bad_journal     | "the journal of the interrupted growth is damaged"
 }
 
 pub Damage is Shown {

@@ -1,0 +1,88 @@
+// A list of patches to the volume, which is saved in its spare clusters before any of them is made.
+// Replaying it reads nothing that it changes, so a replay that's interrupted can just start again.
+
+import crc
+import io
+import ./damage { Damage }
+import ./image { buffer_size }
+import ./layout { table_start }
+
+const head_size = 16
+
+// Where a finished journal lies.
+pub data Journal { start: Size, size: Size, checksum: u32 }
+
+// Returns how much of a journal a patch of these bytes takes.
+pub fn space_for(patch: [u8]) -> Size { head_size + without_trailing_zeros(patch).size }
+
+// Most of a much larger table is zeros, which would be a waste to write twice.
+fn without_trailing_zeros(bytes: [u8]) -> [u8] {
+  var size = bytes.size
+  while size >= 8 and bytes.load_le64(size - 8) == 0 { size -= 8 }
+  bytes[..size]
+}
+
+pub type Writer { written: Journal, pending: List<u8> = [] }
+
+pub fn Writer.new(start: Size) -> Writer {
+  Writer { written: Journal { start, size: 0, checksum: 0 } }
+}
+
+pub fn Writer.add(edit self, file: io.File, at: Size, patch: [u8]) {
+  require patch.size <= buffer_size
+
+  stored = without_trailing_zeros(patch)
+  @pending.put_le64(u64(at))
+  @pending.put_le32(u32(patch.size))
+  @pending.put_le32(u32(stored.size))
+  @pending.extend(stored)
+  if @pending.size >= buffer_size { @flush(file) }
+}
+
+// The caller has to sync the file.
+pub fn Writer.finish(edit self, file: io.File) -> Journal {
+  @flush(file)
+  @written
+}
+
+fn Writer.flush(edit self, file: io.File) {
+  file.write_at(@written.start + @written.size, @pending)
+  @written.size += @pending.size
+  @written.checksum = crc.crc32(@written.checksum, @pending)
+  @pending.clear()
+}
+
+// Makes every patch, or none if the checksum is wrong. The caller has to sync the file.
+pub fn Journal.replay(self, file: io.File) {
+  // Whatever the journal holds, it can't overwrite a header or itself.
+  claim before io.File.write_at(_, at, bytes) { table_start <= at and at + bytes.size <= @start }
+
+  var buffer = image.new_buffer()
+  if @checksum_on(file, edit buffer) != @checksum { fail Damage.bad_journal }
+
+  var head = [u8(0); head_size], next = @start
+  while next < @start + @size {
+    image.read_into(file, next, edit head)
+    at = Size.of(head.load_le64(0)) else fail Damage.bad_journal
+    (size, stored) = (Int(head.load_le32(8)), Int(head.load_le32(12)))
+    if not (stored <= size <= buffer.size and table_start <= at <= @start - size) {
+      fail Damage.bad_journal
+    }
+
+    image.read_into(file, next + head_size, edit buffer[..stored])
+    buffer[stored..size].fill(0)
+    file.write_at(at, buffer[..size])
+    next += head_size + stored
+  }
+}
+
+fn Journal.checksum_on(self, file: io.File, edit buffer: [u8]) -> u32 {
+  var checksum = u32(0)
+  for done in 0..@size by buffer_size {
+    edit piece = buffer[..min(buffer_size, @size - done)]
+    image.read_into(file, @start + done, edit piece)
+    checksum = crc.crc32(checksum, piece)
+  }
+
+  checksum
+}
