@@ -8,12 +8,7 @@ import ./layout { Count, Layout, table_start }
 
 // At every width, this many entries fill a whole number of sectors.
 pub const page_entries = 1024
-pub const max_page_size = page_entries * 4
-
-// Returns how many pages it takes to reach the last cluster's entry.
-pub fn page_count(layout: Layout) -> Size {
-  (layout.retired + layout.cluster_count).ceil_div(page_entries)
-}
+const max_page_size = page_entries * 4
 
 pub fn page_offset(layout: Layout, page: Size) -> Size {
   // The table may end partway through its last page.

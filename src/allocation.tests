@@ -8,7 +8,7 @@ const sample = Layout { cluster_size: 512, table_clusters: 4, retired: 10, clust
 fn runs(links: [(Int, Int)], chain: Chain, max_bytes: Size = 4096) -> List<(Int, Int)> {
   file = io.open_to_write("disk")
   next = Map.of(links, link => link)
-  for page in 0..page_count(sample) {
+  for page in 0..2 {
     packed = build_page(sample, page, slot => next.get(slot + 12) else free)
     file.write_at(page_offset(sample, page), packed)
   }

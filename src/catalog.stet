@@ -18,10 +18,10 @@ pub type Name = List<u8> where 1 <= it.size <= max_name_size
 
 pub data Record { name: Name, kind: Kind, contents: Chain }
 
-pub fn record_size(name: Name) -> Size { cell_size + name.size.round_up(cell_size) }
+pub fn record_size(name_size: Size) -> Size { cell_size + name_size.round_up(cell_size) }
 
 pub fn Record.encode(self) -> List<u8> {
-  var bytes = List.filled(record_size(@name), u8(0))
+  var bytes = List.filled(record_size(@name.size), u8(0))
   bytes.store_le32(0, u32(@contents.first))
   bytes.store_le16(4, u16(Int(@kind)))
   bytes.store_le16(6, u16(@name.size))
@@ -61,6 +61,28 @@ pub fn each_record<E>(file: io.File, header: Header, visit: fn(Record) fails E) 
   })
 
   if open_head is not none { fail Damage.bad_record }
+}
+
+// Passes each record's first cluster through `relink`, and calls `visit` with the number and the
+// new cells of each cluster of the catalog that this changes. It writes nothing.
+pub fn each_relinked_cluster<E>(
+  file: io.File,
+  header: Header,
+  relink: fn(Entry) -> Entry fails E,
+  visit: fn(Entry, [u8]) fails E,
+) {
+  var head_at = 0  // from the start of the current cluster
+  each_cluster(file, header, (number, cells) => {
+    var relinked = copy cells
+    while head_at < cells.size {
+      head = Head.decode(cells[head_at..head_at + cell_size])
+      relinked.store_le32(head_at, u32(relink(head.contents.first)))
+      head_at += record_size(head.name_size)
+    }
+
+    head_at -= cells.size
+    if relinked != cells { visit(number, relinked) }
+  })
 }
 
 // Calls `visit` with the number of each of the catalog's clusters, and the cells that it holds.

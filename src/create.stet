@@ -29,7 +29,7 @@ pub fn create_volume(path: Path, disk_size: Size, cluster_size: ClusterSize, sou
 
   var allocator = Allocator { layout }
   names = found.map(entry => name_of(entry))
-  header = Header { layout, catalog: allocator.allocate(names.sum(name => record_size(name))) }
+  header = Header { layout, catalog: allocator.allocate(names.sum(name => record_size(name.size))) }
   var records = List<Record>()
   for index, entry in found {
     kind = kind_of(entry)
