@@ -10,12 +10,18 @@ import ./image
 import ./layout { ClusterSize }
 import ./report
 import ./soundness
+import ./survey { survey }
 
 // Enlarges a cluster-chain volume in place. An image is a file that simulates its disk.
 type Command =
+  | preview(image: cli.File, GrowOptions)       // show what growing would cost
   | create(image: cli.File, CreateOptions)      // make a new volume
   | list(image: cli.File)                       // list a volume's files, and check it
   | extract(image: cli.File, folder: cli.File)  // copy its files out into a folder
+
+data GrowOptions {
+  size: ByteCount?,  // the disk's new size, if the image isn't that large already
+}
 
 data CreateOptions {
   size: ByteCount,                   // the disk's size, such as 1440K, 64M or 2G
@@ -24,6 +30,8 @@ data CreateOptions {
 }
 
 Command is cli.Cli
+
+GrowOptions is cli.Cli { size as "--size SIZE" }
 
 CreateOptions is cli.Cli {
   size as "--size SIZE", from as "--from FOLDER", cluster_size as "--cluster-size BYTES"
@@ -43,6 +51,14 @@ ByteCount is FromText {
   }
 }
 
+fn preview(path: Path, size: Size?) {
+  claim never uses files except [files.read, io.File.lock]
+
+  file = image.open_to_read(path)
+  header = image.read_header(file)
+  Console.print(report.forecast(header.layout, survey(file, header, size)))
+}
+
 fn list(path: Path) {
   file = image.open_to_read(path)
   header = image.read_header(file)
@@ -58,6 +74,7 @@ fn extract(path: Path, folder: Path) {
 
 fn run(command: Command) {
   match command {
+    :preview(file, options) => preview(file.path(), options.size?.bytes)
     :create(file, options) => {
       create_volume(file.path(), options.size.bytes, options.cluster_size, options.from?.path())
     }

@@ -1,5 +1,5 @@
 // These tests run the real main on a simulated machine.
-import server/scenarios { CommandResult, read_file, run_command }
+import server/scenarios { CommandResult, read_file, read_file_bytes, run_command }
 
 const create_site = "create disk --size 64K --cluster-size 512 --from site"
 
@@ -56,6 +56,28 @@ test "a folder is copied in, listed and copied out" with scenarios {
     expect run_command("list disk")
       == CommandResult { stdout: "111 clusters of 512 bytes, with 8-bit entries\n{site_listing}" }
     expect_site_intact()
+  })
+}
+
+// Each plan writes 2,560 bytes of moves, 3,072 of table and 128 of catalog. Its journal has three
+// heads of 16 bytes, the catalog again, and 176 or 168 bytes of entries.
+const forecast = """
+  volume:    111 clusters of 512 bytes, with 8-bit entries
+  evacuate:  moves 5 clusters and writes 6,112 bytes, for 2,026 clusters with 12-bit entries
+  renumber:  moves 5 clusters and writes 6,104 bytes, for 2,026 clusters with 12-bit entries
+  plan:      renumber, moving 5 clusters
+
+  """
+
+test "a preview shows both plans, and changes nothing" with scenarios {
+  with_tool(() => {
+    _ = run_command(create_site)
+    original = read_file_bytes("disk")
+    expect run_command("preview disk --size 1M") == CommandResult { stdout: forecast }
+    expect run_command("preview disk").stdout.contains("plan:      none")
+    expect run_command("preview disk --size 63K")
+      == refusal("the disk has 65536 bytes, and can't be made smaller")
+    expect read_file_bytes("disk") == original
   })
 }
 

@@ -4,6 +4,8 @@ import printf
 import system
 import ./catalog { Record }
 import ./layout { Layout }
+import ./preview { Option }
+import ./survey { Work }
 
 pub fn clusters(count: Int) -> Text { count.with_noun("cluster", "clusters") }
 
@@ -15,4 +17,29 @@ pub fn describe(layout: Layout) -> Text {
 pub fn listing(record: Record) -> Text {
   size = if record.kind is :folder { "folder" } else { "{record.contents.size}" }
   "{size.pad_start(12)}  {printf.replace_control_chars(system.decode_file_name(record.name))}"
+}
+
+pub fn forecast(layout: Layout, work: Work) -> Text {
+  lines: List<Text> = match work {
+    :nothing => ["plan:      none, since a disk of this size has no room for another cluster"]
+    :grow(job) => [
+      "evacuate:  {describe_option(job.preview.evacuate)}",
+      "renumber:  {describe_option(job.preview.renumber)}",
+      "plan:      {job.chosen.strategy.name}, moving {clusters(job.chosen.moved)}",
+    ]
+  }
+
+  "volume:    {describe(layout)}\n{lines.join("\n")}"
+}
+
+fn describe_option(option: Option) -> Text {
+  match option {
+    :possible(estimate) => {
+      target = estimate.plan.target
+      "moves {clusters(estimate.moved)} and writes {estimate.cost.with_commas()} bytes, "
+        + "for {clusters(target.cluster_count)} with {target.width()}-bit entries"
+    }
+    :no_layout => "not possible on a disk of this size"
+    :no_room_for_journal => "not possible, since the added space can't hold its journal"
+  }
 }
