@@ -17,6 +17,12 @@ It takes 512 bytes. The backup is read only if the first copy isn't valid.
 | 20 | 4 | How many clusters there are |
 | 24 | 4 | The catalog's first cluster |
 | 28 | 8 | The catalog's size in bytes |
+| 36 | 4 | The stage of an unfinished growth: 1 for moving, or 2 for patching. If it's 0, so are the next five fields |
+| 40 | 8 | The size of the disk that it's growing to fill |
+| 48 | 8 | How many clusters it has moved |
+| 56 | 8 | When patching, the journal's offset |
+| 64 | 8 | When patching, the journal's size |
+| 72 | 4 | When patching, the journal's CRC-32 |
 | 508 | 4 | The CRC-32 of the bytes before it |
 
 ## The table
@@ -43,3 +49,15 @@ The catalog is a chain with a record for each file and folder. An empty chain's 
 | 6 | 2 | The size of its name |
 | 8 | 8 | The size of its contents |
 | 16 | | Its name, which is a path such as `img/logo.png`, padded with zeros to a multiple of 16 bytes |
+
+## The journal
+While a growth is moving, the header describes the old volume, which can be read as usual. While it's
+patching, the header describes the new one, which can't be read until the journal has been replayed.
+The journal lies in free clusters, and is a series of patches:
+
+| Offset | Bytes | Field |
+|-:|-:|-|
+| 0 | 8 | Where on the disk to write |
+| 8 | 4 | How many bytes to write, which is at most 262,144 |
+| 12 | 4 | How many of them follow. The rest are zeros |
+| 16 | | Those bytes |

@@ -12,7 +12,17 @@ pub type Sector = [u8; sector_size]
 const magic = "CHAINVOL"
 const checksum_at = sector_size - 4
 
-pub data Header { layout: Layout, catalog: Chain }
+pub data Header { layout: Layout, catalog: Chain, growth: Growth? = none }
+
+// A growth that has begun and not finished.
+pub data Growth { disk_size: Size, moved: Size, stage: Stage }
+
+pub type Stage =
+  | moving             // the header still describes the old volume, which is whole
+  | patching(Journal)  // it describes the new one, which is whole once the journal is replayed
+
+// Where a finished journal lies.
+pub data Journal { start: Size, size: Size, checksum: u32 }
 
 pub fn Header.encode(self) -> Sector {
   var sector = @fields()
@@ -40,6 +50,20 @@ fn Header.fields(self) -> Sector {
   sector.store_le32(20, u32(@layout.cluster_count))
   sector.store_le32(24, u32(@catalog.first))
   sector.store_le64(28, u64(@catalog.size))
+  growth = @growth else return sector
+
+  sector.store_le64(40, u64(growth.disk_size))
+  sector.store_le64(48, u64(growth.moved))
+  match growth.stage {
+    :moving => sector.store_le32(36, 1)
+    :patching(journal) => {
+      sector.store_le32(36, 2)
+      sector.store_le64(56, u64(journal.start))
+      sector.store_le64(64, u64(journal.size))
+      sector.store_le32(72, journal.checksum)
+    }
+  }
+
   sector
 }
 
@@ -50,8 +74,24 @@ fn from_fields(sector: Sector) -> Header? {
   cluster_count = try Count.of(sector.load_le32(20))
   if not is_possible(cluster_size, table_clusters, retired, cluster_count) { return none }
 
-  Header {
+  header = Header {
     layout: Layout { cluster_size, table_clusters, retired, cluster_count },
-    catalog: Chain { first: sector.load_le32(24), size: try Size.of(sector.load_le64(28)) },
+    catalog: Chain { first: sector.load_le32(24), size: try size_at(sector, 28) },
   }
+
+  stage: Stage = match sector.load_le32(36) {
+    0 => return header
+    1 => :moving
+    2 => :patching(Journal {
+      start: try size_at(sector, 56),
+      size: try size_at(sector, 64),
+      checksum: sector.load_le32(72),
+    })
+    else => return none
+  }
+
+  growth = Growth { disk_size: try size_at(sector, 40), moved: try size_at(sector, 48), stage }
+  Header { ..header, growth }
 }
+
+fn size_at(sector: Sector, at: u8) -> Size? { Size.of(sector.load_le64(at)) }

@@ -19,6 +19,12 @@ pub fn open_to_read(path: Path) -> io.File {
   file
 }
 
+pub fn open_to_write(path: Path) -> io.File {
+  file = io.open_to_write(path, create: false)
+  file.lock()
+  file
+}
+
 pub fn read_into(file: io.File, at: Int, edit buffer: [u8]) {
   if file.read_at(at, edit buffer) < buffer.size { fail Damage.cut_short }
 }
@@ -26,6 +32,13 @@ pub fn read_into(file: io.File, at: Int, edit buffer: [u8]) {
 pub fn read_header(file: io.File) -> Header {
   if header_at(file, primary_at) is some(primary) { return primary }
   header_at(file, backup_at) else fail Damage.no_header
+}
+
+// Fails if the table and the catalog can't be read until a journal is replayed.
+pub fn read_settled_header(file: io.File) -> Header {
+  header = read_header(file)
+  if header.growth?.stage is some(:patching(_)) { fail Damage.half_patched }
+  header
 }
 
 // Replaces the header durably. The copy that readers rely on is written last, so that wherever a

@@ -4,13 +4,11 @@
 import crc
 import io
 import ./damage { Damage }
+import ./header { Journal }
 import ./image { buffer_size }
 import ./layout { table_start }
 
 const head_size = 16
-
-// Where a finished journal lies.
-pub data Journal { start: Size, size: Size, checksum: u32 }
 
 // Returns how much of a journal a patch of these bytes takes.
 pub fn space_for(patch: [u8]) -> Size { head_size + without_trailing_zeros(patch).size }
@@ -53,19 +51,21 @@ fn Writer.flush(edit self, file: io.File) {
 }
 
 // Makes every patch, or none if the checksum is wrong. The caller has to sync the file.
-pub fn Journal.replay(self, file: io.File) {
+pub fn replay(file: io.File, journal: Journal) {
   // Whatever the journal holds, it can't overwrite a header or itself.
-  claim before io.File.write_at(_, at, bytes) { table_start <= at and at + bytes.size <= @start }
+  claim before io.File.write_at(_, at, bytes) {
+    table_start <= at and at + bytes.size <= journal.start
+  }
 
   var buffer = image.new_buffer()
-  if @checksum_on(file, edit buffer) != @checksum { fail Damage.bad_journal }
+  if checksum_of(file, journal, edit buffer) != journal.checksum { fail Damage.bad_journal }
 
-  var head = [u8(0); head_size], next = @start
-  while next < @start + @size {
+  var head = [u8(0); head_size], next = journal.start
+  while next < journal.start + journal.size {
     image.read_into(file, next, edit head)
     at = Size.of(head.load_le64(0)) else fail Damage.bad_journal
     (size, stored) = (Int(head.load_le32(8)), Int(head.load_le32(12)))
-    if not (stored <= size <= buffer.size and table_start <= at <= @start - size) {
+    if not (stored <= size <= buffer.size and table_start <= at <= journal.start - size) {
       fail Damage.bad_journal
     }
 
@@ -76,11 +76,11 @@ pub fn Journal.replay(self, file: io.File) {
   }
 }
 
-fn Journal.checksum_on(self, file: io.File, edit buffer: [u8]) -> u32 {
+fn checksum_of(file: io.File, journal: Journal, edit buffer: [u8]) -> u32 {
   var checksum = u32(0)
-  for done in 0..@size by buffer_size {
-    edit piece = buffer[..min(buffer_size, @size - done)]
-    image.read_into(file, @start + done, edit piece)
+  for done in 0..journal.size by buffer_size {
+    edit piece = buffer[..min(buffer_size, journal.size - done)]
+    image.read_into(file, journal.start + done, edit piece)
     checksum = crc.crc32(checksum, piece)
   }
 

@@ -23,7 +23,7 @@ test "replaying once or twice makes every patch" (patches: List<(u8, List<u8>, u
   journal = writer.finish(file)
   expect file.read_exact(0, start) == blank()
   for _ in 0..2 {
-    journal.replay(file)
+    replay(file, journal)
     expect file.read_exact(0, start) == expected
   }
 }
@@ -36,7 +36,7 @@ test "a journal can be larger than a buffer" {
   }
 
   journal = writer.finish(file)
-  journal.replay(file)
+  replay(file, journal)
 
   expect journal.size == 10 * space_for(List.filled(65_536, u8(1)))
   expect file.read_exact(table_start, 12) == [0xee, 1, 2, 3, 4, 5, 6, 7, 8, 9, 10, 10]
@@ -49,7 +49,7 @@ test "a damaged journal changes nothing" {
   journal = writer.finish(file)
   file.write_at(start + each(0..journal.size), "?")
 
-  expect journal.replay(file) fails Damage.bad_journal
+  expect replay(file, journal) fails Damage.bad_journal
   expect file.read_exact(0, start) == blank()
 }
 
@@ -57,5 +57,5 @@ test "a patch to the header or the journal is refused" {
   file = open_blank()
   var writer = Writer(start)
   writer.add(file, each(table_start - 1, start - 4), "patch")
-  expect writer.finish(file).replay(file) fails Damage.bad_journal
+  expect replay(file, writer.finish(file)) fails Damage.bad_journal
 }

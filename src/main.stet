@@ -6,6 +6,7 @@ import settings
 import ./catalog
 import ./create { create_volume }
 import ./extract { extract_files }
+import ./growth
 import ./image
 import ./layout { ClusterSize }
 import ./report
@@ -14,6 +15,7 @@ import ./survey { survey }
 
 // Enlarges a cluster-chain volume in place. An image is a file that simulates its disk.
 type Command =
+  | grow(image: cli.File, GrowOptions)          // enlarge a volume, or resume doing so
   | preview(image: cli.File, GrowOptions)       // show what growing would cost
   | create(image: cli.File, CreateOptions)      // make a new volume
   | list(image: cli.File)                       // list a volume's files, and check it
@@ -51,6 +53,15 @@ ByteCount is FromText {
   }
 }
 
+fn grow(path: Path, size: Size?) {
+  file = image.open_to_write(path)
+  header = image.read_header(file)
+  work = survey(file, header, size)
+  io.write_stdout("{report.forecast(header.layout, work)}\n")
+  moved = growth.carry_out(file, header, work)
+  Console.print("done:      moved {report.clusters(moved)}")
+}
+
 fn preview(path: Path, size: Size?) {
   claim never uses files except [files.read, io.File.lock]
 
@@ -61,7 +72,7 @@ fn preview(path: Path, size: Size?) {
 
 fn list(path: Path) {
   file = image.open_to_read(path)
-  header = image.read_header(file)
+  header = image.read_settled_header(file)
   Console.print(report.describe(header.layout))
   catalog.each_record(file, header, record => Console.print(report.listing(record)))
   Console.print("{report.clusters(soundness.verify(file, header))} in use")
@@ -69,11 +80,12 @@ fn list(path: Path) {
 
 fn extract(path: Path, folder: Path) {
   file = image.open_to_read(path)
-  extract_files(file, image.read_header(file), folder)
+  extract_files(file, image.read_settled_header(file), folder)
 }
 
 fn run(command: Command) {
   match command {
+    :grow(file, options) => grow(file.path(), options.size?.bytes)
     :preview(file, options) => preview(file.path(), options.size?.bytes)
     :create(file, options) => {
       create_volume(file.path(), options.size.bytes, options.cluster_size, options.from?.path())

@@ -1,5 +1,5 @@
 // These tests run the real main on a simulated machine.
-import server/scenarios { CommandResult, read_file, read_file_bytes, run_command }
+import server/scenarios { CommandResult, read_file, read_file_bytes, run_command, write_file }
 
 const create_site = "create disk --size 64K --cluster-size 512 --from site"
 
@@ -78,6 +78,30 @@ test "a preview shows both plans, and changes nothing" with scenarios {
     expect run_command("preview disk --size 63K")
       == refusal("the disk has 65536 bytes, and can't be made smaller")
     expect read_file_bytes("disk") == original
+  })
+}
+
+test "grow does what the preview showed, and only once" with scenarios {
+  with_tool(() => {
+    _ = run_command(create_site)
+    expect run_command("grow disk --size 1M")
+      == CommandResult { stdout: "{forecast}done:      moved 5 clusters\n" }
+    expect_site_intact()
+
+    grown = read_file_bytes("disk")
+    expect run_command("grow disk --size 1M").stdout.ends_with("moved 0 clusters\n")
+    expect read_file_bytes("disk") == grown
+  })
+}
+
+test "with no size, the volume fills the larger disk that it was copied to" with scenarios {
+  with_tool(() => {
+    _ = run_command(create_site)
+    var bytes = read_file_bytes("disk") else panic("the volume was created")
+    bytes.grow_to(1 << 20, 0xee)
+    write_file("disk", bytes)
+    expect run_command("grow disk").stdout.starts_with(forecast)
+    expect_site_intact()
   })
 }
 

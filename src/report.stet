@@ -22,6 +22,9 @@ pub fn listing(record: Record) -> Text {
 pub fn forecast(layout: Layout, work: Work) -> Text {
   lines: List<Text> = match work {
     :nothing => ["plan:      none, since a disk of this size has no room for another cluster"]
+    :finish(growth, _) => [
+      "plan:      finish the interrupted growth, which has moved {clusters(growth.moved)}",
+    ]
     :grow(job) => [
       "evacuate:  {describe_option(job.preview.evacuate)}",
       "renumber:  {describe_option(job.preview.renumber)}",
