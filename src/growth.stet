@@ -39,7 +39,7 @@ fn grown(header: Header, plan: Plan) -> Header {
   Header { layout: plan.target, catalog }
 }
 
-// Returns how many clusters it moved, and the journal, once they're all durable.
+// Returns how many clusters it moved, and the journal.
 fn prepare(file: io.File, header: Header, job: Job) -> (Size, Journal) {
   plan = job.chosen.plan
   growth = Growth { disk_size: job.disk_size, moved: 0, stage: :moving }
@@ -55,9 +55,7 @@ fn prepare(file: io.File, header: Header, job: Job) -> (Size, Journal) {
     panic("the clusters that were moved aren't those in the preview")
   }
 
-  journal = write_journal(file, header, plan)
-  file.sync()
-  (moved, journal)
+  (moved, write_journal(file, header, plan))
 }
 
 fn move_clusters(file: io.File, plan: Plan) -> Size {
@@ -83,6 +81,5 @@ fn finish(file: io.File, header: Header, disk_size: Size, moved: Size, journal: 
   growth = Growth { disk_size, moved, stage: :patching(journal) }
   image.write_header(file, Header { ..header, growth })
   replay(file, journal)
-  file.sync()
   image.write_header(file, Header { ..header, growth: none })
 }

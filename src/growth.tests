@@ -87,3 +87,92 @@ test "large clusters move too" {
   Fs.files["disk"] = Recipe { clusters: 40, cluster_size: 4096, file_sizes: sizes }.image()
   expect grow_and_check(each(Strategy.all), 20 << 20)
 }
+
+const grown_size = 700 << 10
+
+// The table will grow over a file, a free cluster and the catalog's first cluster.
+fn small_volume() -> List<u8> {
+  Recipe { clusters: 6, file_sizes: [700, 0, 300], scatter_seed: 2 }.image()
+}
+
+fn grow_disk(size: Size? = grown_size) -> Size {
+  file = io.open_to_write("disk", create: false)
+  header = image.read_header(file)
+  carry_out(file, header, survey(file, header, size))
+}
+
+// More than the writes, resizes and syncs of a whole growth.
+const max_changes = 28
+
+fn cut_power_during_growth(changes: Int, seed: Int) {
+  Disk.garbles_torn_writes = true
+  Disk.power_loss_after = changes
+  _ = grow_disk() catch io.Error(_) { expect changes < max_changes - 1 }
+  Disk.restart(seed)
+}
+
+// Expects the files to be readable unless a journal is waiting, and another run to finish the job.
+fn expect_recovery() {
+  files = model.parse(small_volume()).files
+  if image.read_header(io.open("disk")).growth?.stage is not some(:patching(_)) {
+    expect model.parse(disk()).files == files
+  }
+
+  _ = grow_disk()
+  Disk.restart(0)
+  expect image.read_header(io.open("disk")).growth is none
+  now = model.parse(disk())
+  expect now.files == files and now.clusters == 1379
+}
+
+test "the power can fail at any write, and garble it" {
+  Fs.files["disk"] = small_volume()
+  cut_power_during_growth(each(0..max_changes), each(0..12))
+  expect_recovery()
+}
+
+test "the power can fail again while growth is resuming" {
+  set_time_limit(120s)
+  Fs.files["disk"] = small_volume()
+  seed = each(1..4)
+  cut_power_during_growth(each(0..max_changes), seed)
+  cut_power_during_growth(each(0..max_changes), seed)
+  expect_recovery()
+}
+
+test "a run can be killed, and the next lose power before those writes are durable" {
+  set_time_limit(120s)
+  Fs.files["disk"] = small_volume()
+  Disk.snapshot_at = each(0..max_changes)
+  _ = grow_disk()
+  if not Disk.has_snapshot() { return }
+
+  with Fs, Disk, FileInfo, FileControl = Disk.at_snapshot() {
+    Disk.kill_process()
+    cut_power_during_growth(each(0..8), each(0..6))
+    expect_recovery()
+  }
+}
+
+test "any write or sync can fail" {
+  Fs.files["disk"] = small_volume()
+  Fs.failing_changes = [each(0..max_changes)]
+  _ = grow_disk() catch io.Error(_) {}
+  Fs.failing_changes = []
+  expect_recovery()
+}
+
+test "an interrupted growth remembers its size, which can change until it's patching" {
+  Fs.files["disk"] = small_volume()
+  cut_power_during_growth(each(0..max_changes), 0)
+  growth = image.read_header(io.open("disk")).growth else return
+  if growth.stage is :patching(_) {
+    expect image.read_settled_header(io.open("disk")) fails :half_patched
+    expect grow_disk(400 << 10) fails Refusal.unfinished(grown_size)
+  }
+
+  size: Size? = if growth.stage is :patching(_) or each(true, false) { none } else { 400 << 10 }
+  _ = grow_disk(size)
+  expect disk().size == (size else grown_size)
+  expect model.parse(disk()).files == model.parse(small_volume()).files
+}

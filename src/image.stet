@@ -41,9 +41,11 @@ pub fn read_settled_header(file: io.File) -> Header {
   header
 }
 
-// Replaces the header durably. The copy that readers rely on is written last, so that wherever a
-// write is torn, they get either the old header or the new one.
+// Makes all earlier writes durable, even a killed run's, and then replaces the header. The copy
+// that readers rely on is written last, so wherever a write is torn, they get the old header or the
+// new.
 pub fn write_header(file: io.File, header: Header) {
+  file.sync()
   is_primary_whole = header_at(file, primary_at) is not none
   order = if is_primary_whole { [backup_at, primary_at] } else { [primary_at, backup_at] }
   for at in order {

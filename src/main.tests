@@ -1,5 +1,7 @@
 // These tests run the real main on a simulated machine.
-import server/scenarios { CommandResult, read_file, read_file_bytes, run_command, write_file }
+import server/scenarios {
+  CommandResult, check_concurrent, read_file, read_file_bytes, run_command, write_file,
+}
 
 const create_site = "create disk --size 64K --cluster-size 512 --from site"
 
@@ -102,6 +104,45 @@ test "with no size, the volume fills the larger disk that it was copied to" with
     write_file("disk", bytes)
     expect run_command("grow disk").stdout.starts_with(forecast)
     expect_site_intact()
+  })
+}
+
+test "whatever fails, growing again finishes the job" with scenarios {
+  with_tool(() => {
+    _ = run_command(create_site)
+    simulate(() => { _ = run_command("grow disk --size 1M") })
+
+    expect run_command("grow disk --size 1M").exit_code == 0
+    scenarios.power_loss()
+    expect run_command("list disk").stdout.starts_with("2,026 clusters")
+    expect_site_intact()
+  })
+}
+
+test "the same holds where the table grows over space that was never written" with scenarios {
+  with_tool(() => {
+    _ = run_command(create_site)
+    simulate(() => { _ = run_command("grow disk --size 4M") })
+
+    expect run_command("grow disk --size 4M").exit_code == 0
+    scenarios.power_loss()
+    expect_site_intact()
+  })
+}
+
+table Concurrent | arguments: Str {
+  grow           | "grow disk --size 200K"
+  grow_more      | "grow disk --size 400K"
+  list           | "list disk"
+}
+
+test "two commands at once act as if one ran after the other" (
+  first: Concurrent,
+  second: Concurrent,
+) with scenarios {
+  with_tool(() => {
+    _ = run_command(create_site)
+    check_concurrent(first.arguments, second.arguments)
   })
 }
 
