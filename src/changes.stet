@@ -12,9 +12,9 @@ import ./plan { Plan }
 
 // Calls `visit` with the first slot and the length of each run of clusters that has to move. A run
 // fits in a buffer.
-pub fn each_move<E>(file: io.File, plan: Plan, visit: fn(Count, Count) fails E) {
+pub fn each_move<E>(file: io.File, plan: Plan, first_slot: Count, visit: fn(Count, Count) fails E) {
   max_length = buffer_size / plan.source.cluster_size
-  var links = TableReader(file, plan.source), slot = 0
+  var links = TableReader(file, plan.source), slot: Int = first_slot
   while slot < plan.displaced_slots() {
     limit = min(max_length, plan.displaced_slots() - slot)
     var length = 0

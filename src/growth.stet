@@ -14,8 +14,16 @@ import ./journal { Writer, replay }
 import ./plan { Plan }
 import ./survey { Job, Work }
 
-// Returns how many clusters were moved.
-pub fn carry_out(file: io.File, header: Header, work: Work) -> Size {
+// How many bytes of clusters are moved before the header records them, which takes three syncs.
+const checkpoint_bytes = 16 << 20
+
+// Returns how many clusters the growth moved, including those of the runs that this one resumes.
+pub fn carry_out(
+  file: io.File,
+  header: Header,
+  work: Work,
+  checkpoint: Size = checkpoint_bytes,
+) -> Size {
   match work {
     :nothing => {
       // An earlier run may have been stopped before both copies of its last header were durable.
@@ -23,7 +31,7 @@ pub fn carry_out(file: io.File, header: Header, work: Work) -> Size {
       0
     }
     :grow(job) => {
-      (moved, journal) = prepare(file, header, job)
+      (moved, journal) = prepare(file, header, job, checkpoint)
       finish(file, grown(header, job.chosen.plan), job.disk_size, moved, journal)
       moved
     }
@@ -39,32 +47,54 @@ fn grown(header: Header, plan: Plan) -> Header {
   Header { layout: plan.target, catalog }
 }
 
-// Returns how many clusters it moved, and the journal.
-fn prepare(file: io.File, header: Header, job: Job) -> (Size, Journal) {
-  plan = job.chosen.plan
-  growth = Growth { disk_size: job.disk_size, moved: 0, stage: :moving }
-  image.write_header(file, Header { ..header, growth })
+// Returns how many clusters were moved, and the journal.
+fn prepare(file: io.File, header: Header, job: Job, checkpoint: Size) -> (Size, Journal) {
+  // If the host can't make a file of this size, that shows before anything has changed.
+  if file.size() < job.disk_size { file.resize(job.disk_size) }
 
-  // This clears the added space, so the free part of a large table needn't be written. It also
-  // discards whatever an earlier run wrote there and failed to sync.
-  file.resize(plan.source.end())
-  file.resize(job.disk_size)
-
-  moved = move_clusters(file, plan)
+  record_moves(file, header, job, job.progress.moved)
+  clear_added_space(file, job)
+  moved = move_clusters(file, header, job, checkpoint)
   if moved != job.chosen.moved {
     panic("the clusters that were moved aren't those in the preview")
   }
 
-  (moved, write_journal(file, header, plan))
+  (moved, write_journal(file, header, job.chosen.plan))
 }
 
-fn move_clusters(file: io.File, plan: Plan) -> Size {
-  var buffer = image.new_buffer(), moved = 0
-  each_move(file, plan, (slot, length) => {
+fn record_moves(file: io.File, header: Header, job: Job, moved: Size) {
+  growth = Growth { disk_size: job.disk_size, moved, stage: :moving }
+  image.write_header(file, Header { ..header, growth })
+}
+
+// Zeroes the disk past the old volume and the recorded moves, so that the free part of a large
+// table needn't be written. That also discards whatever an earlier run wrote there and failed to
+// sync.
+fn clear_added_space(file: io.File, job: Job) {
+  (plan, next_slot) = (job.chosen.plan, job.progress.next_slot)
+  kept = if next_slot == 0 {
+    plan.source.end()
+  } else {
+    plan.destination(next_slot - 1) + plan.source.cluster_size
+  }
+
+  file.resize(kept)
+  file.resize(job.disk_size)
+}
+
+fn move_clusters(file: io.File, header: Header, job: Job, checkpoint: Size) -> Size {
+  plan = job.chosen.plan
+  var buffer = image.new_buffer(), moved = job.progress.moved, unrecorded = 0
+  each_move(file, plan, job.progress.next_slot, (slot, length) => {
     edit run = buffer[..length * plan.source.cluster_size]
     image.read_into(file, plan.source.slot_offset(slot), edit run)
-    file.write_at(plan.target.slot_offset(plan.new_slot(slot)), run)
+    file.write_at(plan.destination(slot), run)
     moved += length
+    unrecorded += run.size
+    if unrecorded >= checkpoint {
+      record_moves(file, header, job, moved)
+      unrecorded = 0
+    }
   })
 
   moved

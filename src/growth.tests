@@ -95,14 +95,15 @@ fn small_volume() -> List<u8> {
   Recipe { clusters: 6, file_sizes: [700, 0, 300], scatter_seed: 2 }.image()
 }
 
+// It records every run of moves, so that even a small volume has some to resume from.
 fn grow_disk(size: Size? = grown_size) -> Size {
   file = io.open_to_write("disk", create: false)
   header = image.read_header(file)
-  carry_out(file, header, survey(file, header, size))
+  carry_out(file, header, survey(file, header, size), checkpoint: 512)
 }
 
 // More than the writes, resizes and syncs of a whole growth.
-const max_changes = 28
+const max_changes = 38
 
 fn cut_power_during_growth(changes: Int, seed: Int) {
   Disk.garbles_torn_writes = true
@@ -114,11 +115,11 @@ fn cut_power_during_growth(changes: Int, seed: Int) {
 // Expects the files to be readable unless a journal is waiting, and another run to finish the job.
 fn expect_recovery() {
   files = model.parse(small_volume()).files
-  if image.read_header(io.open("disk")).growth?.stage is not some(:patching(_)) {
-    expect model.parse(disk()).files == files
-  }
+  header = image.read_header(io.open("disk"))
+  if header.growth?.stage is not some(:patching(_)) { expect model.parse(disk()).files == files }
 
-  _ = grow_disk()
+  is_finished = header.growth is none and header.layout.cluster_count > 6
+  expect grow_disk() == if is_finished { 0 } else { 3 }
   Disk.restart(0)
   expect image.read_header(io.open("disk")).growth is none
   now = model.parse(disk())
@@ -175,4 +176,30 @@ test "an interrupted growth remembers its size, which can change until it's patc
   _ = grow_disk(size)
   expect disk().size == (size else grown_size)
   expect model.parse(disk()).files == model.parse(small_volume()).files
+}
+
+test "recorded moves aren't made again, unless their copies have been lost" {
+  Fs.files["disk"] = small_volume()
+  for changes in 0..max_changes {
+    cut_power_during_growth(changes, 0)
+    if image.read_header(io.open("disk")).growth?.moved == 1 { break }
+  }
+
+  is_trimmed = each(false, true)
+  if is_trimmed {
+    io.open_to_write("disk").resize(small_volume().size)
+    if each(false, true) { io.open_to_write("disk").resize(grown_size) }
+  }
+
+  earlier_writes = Disk.write_at.calls.size
+  expect grow_disk() == 3
+
+  // The catalog's patch lands in one of these six slots too, but is less than a cluster.
+  now = model.parse(disk())
+  copied = Disk.write_at.calls[earlier_writes..].sum(call => {
+    if 0 <= call.args.at - now.table_end < 6 * 512 { call.args.data.size / 512 } else { 0 }
+  })
+
+  expect copied == if is_trimmed { 3 } else { 2 }
+  expect now.files == model.parse(small_volume()).files
 }

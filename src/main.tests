@@ -107,6 +107,15 @@ test "with no size, the volume fills the larger disk that it was copied to" with
   })
 }
 
+test "a size that the host can't provide changes nothing" with scenarios {
+  with_tool(() => {
+    _ = run_command(create_site)
+    original = read_file_bytes("disk")
+    expect run_command("grow disk --size 1P").exit_code == 1
+    expect read_file_bytes("disk") == original
+  })
+}
+
 test "whatever fails, growing again finishes the job" with scenarios {
   with_tool(() => {
     _ = run_command(create_site)

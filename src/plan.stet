@@ -90,6 +90,13 @@ pub fn Plan.relink(self, entry: Entry) -> Entry {
   @target.first_number() + @new_slot(entry - @source.first_number())
 }
 
+// Returns where on the disk the cluster in one of the source's slots ends up.
+pub fn Plan.destination(self, slot: Count) -> Size {
+  require slot < @source.cluster_count
+
+  @target.slot_offset(@new_slot(slot))
+}
+
 // Returns where the slots that growth adds begin. They hold the journal until it's done.
 pub fn Plan.spare_start(self) -> Size { @target.slot_offset(@source.cluster_count) }
 

@@ -27,7 +27,7 @@ pub fn Preview.of_volume(file: io.File, header: Header, disk_size: Size) -> Prev
 fn consider(strategy: Strategy, file: io.File, header: Header, disk_size: Size) -> Option {
   plan = strategy.plan(header.layout, disk_size) else return :no_layout
   var moved = 0, journal_bytes = 0, patch_bytes = 0
-  each_move(file, plan, (_, length) => { moved += length })
+  each_move(file, plan, 0, (_, length) => { moved += length })
   each_patch(file, header, plan, (_, patch) => {
     journal_bytes += journal.space_for(patch)
     patch_bytes += patch.size

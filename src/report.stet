@@ -28,11 +28,20 @@ pub fn forecast(layout: Layout, work: Work) -> Text {
     :grow(job) => [
       "evacuate:  {describe_option(job.preview.evacuate)}",
       "renumber:  {describe_option(job.preview.renumber)}",
-      "plan:      {job.chosen.strategy.name}, moving {clusters(job.chosen.moved)}",
+      "plan:      {job.chosen.strategy.name}, moving {clusters(job.chosen.moved)}"
+        + describe_progress(job.progress.moved),
     ]
   }
 
   "volume:    {describe(layout)}\n{lines.join("\n")}"
+}
+
+fn describe_progress(moved: Size) -> Text {
+  if moved == 0 {
+    ""
+  } else {
+    ", of which an interrupted run has moved {moved.with_commas()}"
+  }
 }
 
 fn describe_option(option: Option) -> Text {

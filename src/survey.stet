@@ -1,13 +1,19 @@
 // Decides what `grow` has to do, without writing anything. `preview` prints the same decision.
 
 import io
+import ./changes { each_move }
 import ./header { Growth, Header, Journal }
+import ./layout { Count }
+import ./plan { Plan }
 import ./preview { Estimate, Preview }
 import ./soundness
 
 pub type Work = nothing | grow(Job) | finish(Growth, Journal)
 
-pub data Job { preview: Preview, chosen: Estimate, disk_size: Size }
+pub data Job { preview: Preview, chosen: Estimate, disk_size: Size, progress: Progress }
+
+// How far an interrupted run got: it moved every displaced cluster below `next_slot`.
+pub data Progress { next_slot: Count = 0, moved: Size = 0 }
 
 pub type Refusal = would_shrink(Size) | no_room_for_journal | unfinished(Size)
 
@@ -36,7 +42,13 @@ pub fn survey(file: io.File, header: Header, requested: Size?) -> Work {
   preview = Preview.of_volume(file, header, disk_size)
   if preview.is_disk_filled() { return :nothing }
   chosen = preview.choice() else fail Refusal.no_room_for_journal
-  :grow(Job { preview, chosen, disk_size })
+  progress = if header.growth is some(growth) and growth.disk_size == disk_size {
+    confirmed_progress(file, chosen.plan, growth.moved)
+  } else {
+    Progress {}
+  }
+
+  :grow(Job { preview, chosen, disk_size, progress })
 }
 
 // With no size requested, the volume grows to fill its image. After an interruption, the image's
@@ -51,4 +63,20 @@ fn choose_size(header: Header, image_size: Size, requested: Size?) -> Size {
   size = requested else usual
   if size < smallest { fail Refusal.would_shrink(smallest) }
   size
+}
+
+// The copies lie outside the volume, where they're lost if someone trims the image between runs. So
+// they only count if they still match their originals.
+fn confirmed_progress(file: io.File, plan: Plan, recorded: Size) -> Progress {
+  var progress = Progress {}, is_intact = true
+  each_move(file, plan, 0, (slot, length) => {
+    if progress.moved >= recorded or not is_intact { return }
+
+    size = length * plan.source.cluster_size
+    original = file.read_exact(plan.source.slot_offset(slot), size)
+    is_intact = file.read_exact(plan.destination(slot), size) == original
+    progress = Progress { next_slot: slot + length, moved: progress.moved + length }
+  })
+
+  if is_intact { progress } else { Progress {} }
 }
