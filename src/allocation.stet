@@ -9,6 +9,7 @@ import ./layout { Count, Layout, table_start }
 // At every width, this many entries fill a whole number of sectors.
 pub const page_entries = 1024
 const max_page_size = page_entries * 4
+const zeros = [u8(0); max_page_size]
 
 pub fn page_offset(layout: Layout, page: Size) -> Size {
   // The table may end partway through its last page.
@@ -19,13 +20,26 @@ fn page_size(layout: Layout, page: Size) -> Size {
   page_offset(layout, page + 1) - page_offset(layout, page)
 }
 
+// Returns the first slot whose entry is in this page, and the one after the last. A page may have
+// none.
+pub fn slots_in(layout: Layout, page: Size) -> (Count, Count) {
+  first = page * page_entries - layout.retired
+  (first.clamp(0, layout.cluster_count), (first + page_entries).clamp(0, layout.cluster_count))
+}
+
+pub fn blank_page(layout: Layout, page: Size) -> List<u8> {
+  List.filled(page_size(layout, page), u8(0))
+}
+
+pub fn is_blank(packed: [u8]) -> Bool { zeros.starts_with(packed) }
+
 // Returns a page of a table, asking for the entry of each of its slots in turn.
 pub fn build_page<E>(layout: Layout, page: Size, entry_of: fn(Count) -> Entry fails E) -> List<u8> {
-  var packed = List.filled(page_size(layout, page), u8(0))
+  var packed = blank_page(layout, page)
   width = layout.width()
-  first_slot = page * page_entries - layout.retired
-  for slot in max(first_slot, 0)..min(first_slot + page_entries, layout.cluster_count) {
-    entries.store(edit packed, width, slot - first_slot, entry_of(slot))
+  (first, end) = slots_in(layout, page)
+  for slot in first..end {
+    entries.store(edit packed, width, (layout.retired + slot) % page_entries, entry_of(slot))
   }
 
   packed
@@ -36,6 +50,7 @@ pub type TableReader {
   file: read io.File,
   layout: Layout,
   page: Size? = none,
+  is_page_blank: Bool = false,
   packed: List<u8> = List.filled(max_page_size, u8(0)),
 }
 
@@ -57,9 +72,26 @@ pub fn TableReader.is_used(edit self, slot: Count) -> Bool {
   @entry(@layout.first_number() + slot) != free
 }
 
+// Returns the first slot in `first..end` that's in use. It passes over a page of free ones at once.
+pub fn TableReader.next_used(edit self, first: Count, end: Count) -> Count? {
+  var slot = first
+  while slot < end {
+    if @is_used(slot) { return slot }
+    slot = if @is_page_blank {
+      slots_in(@layout, (@layout.retired + slot) / page_entries).1
+    } else {
+      slot + 1
+    }
+  }
+
+  none
+}
+
 fn TableReader.load_page(edit self, page: Size) {
   @page = none
-  image.read_into(@file, page_offset(@layout, page), edit @packed[..page_size(@layout, page)])
+  size = page_size(@layout, page)
+  image.read_into(@file, page_offset(@layout, page), edit @packed[..size])
+  @is_page_blank = is_blank(@packed[..size])
   @page = page
 }
 

@@ -36,3 +36,12 @@ test "a chain has to end just where its size says" {
 test "a link to a retired number, or past the last, is refused" {
   expect runs([(20, each(2, 11, 1312))], Chain { first: 20, size: 600 }) fails Damage.stray_link
 }
+
+test "the next used slot is found on either side of a page's edge" {
+  used = each(0, 1013, 1014, 1015, 1299)
+  _ = runs([(used + 12, end_of_chain)], Chain { first: used + 12, size: 1 })
+  file = io.open("disk")
+  var reader = TableReader(file, sample)
+  expect reader.next_used(0, 1300) == used
+  expect reader.next_used(0, used) is none and reader.next_used(used + 1, 1300) is none
+}

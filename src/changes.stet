@@ -1,7 +1,7 @@
 // What a plan has to write. The preview counts these changes, and growth makes the very same ones.
 
 import io
-import ./allocation { TableReader, build_page, page_entries, page_offset }
+import ./allocation { TableReader, blank_page, build_page, is_blank, page_offset, slots_in }
 import ./catalog
 import ./damage { Damage }
 import ./entries { Entry, end_of_chain, free }
@@ -14,13 +14,13 @@ import ./plan { Plan }
 // fits in a buffer.
 pub fn each_move<E>(file: io.File, plan: Plan, first_slot: Count, visit: fn(Count, Count) fails E) {
   max_length = buffer_size / plan.source.cluster_size
-  var links = TableReader(file, plan.source), slot: Int = first_slot
-  while slot < plan.displaced_slots() {
+  var links = TableReader(file, plan.source), next_slot = first_slot
+  while links.next_used(next_slot, plan.displaced_slots()) is some(slot) {
     limit = min(max_length, plan.displaced_slots() - slot)
-    var length = 0
+    var length = 1
     while length < limit and links.is_used(slot + length) { length += 1 }
-    if length > 0 { visit(slot, length) }
-    slot += max(length, 1)
+    visit(slot, length)
+    next_slot = slot + length
   }
 }
 
@@ -46,20 +46,13 @@ fn relink_first(plan: Plan, first: Entry) -> Entry {
 fn each_table_patch<E>(file: io.File, plan: Plan, visit: fn(Size, [u8]) fails E) {
   Plan { source, target } = plan
   var links = TableReader(file, source), page = 0
-  loop {
+  while page_offset(target, page) < target.table_end() {
     at = page_offset(target, page)
-    is_on_new_disk = at >= source.end()
-    is_past_old_entries = page * page_entries >= target.retired + source.cluster_count
-    if at == target.table_end() or (is_on_new_disk and is_past_old_entries) { break }
-
-    packed = build_page(target, page, slot => {
-      old_slot = plan.old_slot(slot) else return free
-      plan.relink(links.entry(source.first_number() + old_slot))
-    })
+    packed = new_page(edit links, plan, page)
 
     // Only the old table is compared, so that junk in a free cluster can't change a plan's cost.
-    is_unchanged = if is_on_new_disk {
-      packed.all(byte => byte == 0)
+    is_unchanged = if at >= source.end() {
+      is_blank(packed)
     } else {
       at + packed.size <= source.table_end() and file.read_exact(at, packed.size) == packed
     }
@@ -67,4 +60,26 @@ fn each_table_patch<E>(file: io.File, plan: Plan, visit: fn(Size, [u8]) fails E)
     if not is_unchanged { visit(at, packed) }
     page += 1
   }
+}
+
+// Builds a page of the target's table from the source's `links`.
+fn new_page(edit links: TableReader, plan: Plan, page: Size) -> List<u8> {
+  if is_surely_free(edit links, plan, page) { return blank_page(plan.target, page) }
+
+  build_page(plan.target, page, slot => {
+    old_slot = plan.old_slot(slot) else return free
+    plan.relink(links.entry(plan.source.first_number() + old_slot))
+  })
+}
+
+// Most pages of a large table are free, and needn't be built entry by entry.
+fn is_surely_free(edit links: TableReader, plan: Plan, page: Size) -> Bool {
+  (first, end) = slots_in(plan.target, page)
+  if first == end { return true }
+
+  old_first = plan.old_slot(first) else return true
+  old_last = plan.old_slot(end - 1) else return false
+
+  // The slots were neighbors in the source too, unless the rotation wraps within this page.
+  old_first <= old_last and links.next_used(old_first, old_last + 1) is none
 }

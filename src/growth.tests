@@ -76,6 +76,12 @@ test "a table of several pages is rebuilt, with or without retired numbers" {
   expect grow_and_check(each(Strategy.all), 2500 << 10)
 }
 
+test "a few clusters are found among pages of free ones" {
+  Fs.files["disk"] =
+    Recipe { clusters: 6000, retired: 700, file_sizes: [600, 1], scatter_seed: each(0..8) }.image()
+  expect grow_and_check(each(Strategy.all), 4 << 20)
+}
+
 test "a 32-bit table can cover the whole of the old volume, and junk after it" {
   Fs.files["disk"] = Recipe { clusters: 30, file_sizes: [5000, 0, 20_000], scatter_seed: 3 }.image()
     + List.filled(1 << 20, u8(0xee))

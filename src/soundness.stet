@@ -12,8 +12,11 @@ pub fn verify(file: io.File, header: Header) -> ignorable Int {
   layout = header.layout
   if file.size() < layout.end() { fail Damage.cut_short }
 
-  var links = TableReader(file, layout), used = 0
-  for slot in 0..layout.cluster_count { used += Int(links.is_used(slot)) }
+  var links = TableReader(file, layout), used = 0, next_slot = 0
+  while links.next_used(next_slot, layout.cluster_count) is some(slot) {
+    used += 1
+    next_slot = slot + 1
+  }
 
   catalog_end = last_cluster(edit links, header.catalog)
   var owned = header.catalog.size.ceil_div(layout.cluster_size)
