@@ -11,6 +11,7 @@ import ./entries { Chain }
 import ./header { Growth, Header, Journal }
 import ./image
 import ./journal { Writer, replay }
+import ./layout { table_start }
 import ./plan { Plan }
 import ./survey { Job, Work }
 
@@ -24,6 +25,11 @@ pub fn carry_out(
   work: Work,
   checkpoint: Size = checkpoint_bytes,
 ) -> Size {
+  // Nothing is patched until a header that names the journal has been written.
+  claim before replay(_, journal) {
+    last image.write_header(_, written) returned _ and written.growth?.stage == :patching(journal)
+  }
+
   match work {
     :nothing => {
       // An earlier run may have been stopped before both copies of its last header were durable.
@@ -49,6 +55,20 @@ fn grown(header: Header, plan: Plan) -> Header {
 
 // Returns how many clusters were moved, and the journal.
 fn prepare(file: io.File, header: Header, job: Job, checkpoint: Size) -> (Size, Journal) {
+  require job.chosen.plan.source == header.layout
+
+  // The old table and clusters are neither overwritten nor cut off, wherever this stops.
+  claim before io.File.write_at(_, at, bytes) {
+    at + bytes.size <= table_start or at >= header.layout.end()
+  }
+
+  claim before io.File.resize(_, size) { size >= header.layout.end() }
+  claim before image.write_header(_, written) {
+    written.layout == header.layout and written.catalog == header.catalog
+  }
+
+  claim never uses files except [files.read, io.File.write_at, io.File.resize, io.File.sync]
+
   // If the host can't make a file of this size, that shows before anything has changed.
   if file.size() < job.disk_size { file.resize(job.disk_size) }
 

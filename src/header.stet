@@ -42,6 +42,8 @@ pub fn Header.decode(sector: Sector) -> Header? {
 fn checksum(sector: Sector) -> u32 { crc.crc32(0, sector[..checksum_at]) }
 
 fn Header.fields(self) -> Sector {
+  claim from_fields(result) == self
+
   var sector = [u8(0); sector_size]
   sector[..8].copy_from(magic)
   sector.store_le32(8, u32(@layout.cluster_size))

@@ -11,6 +11,8 @@ import ./soundness
 pub type Work = nothing | grow(Job) | finish(Growth, Journal)
 
 pub data Job { preview: Preview, chosen: Estimate, disk_size: Size, progress: Progress }
+  where chosen.plan.target.end() <= disk_size
+    and progress.next_slot <= chosen.plan.displaced_slots()
 
 // How far an interrupted run got: it moved every displaced cluster below `next_slot`.
 pub data Progress { next_slot: Count = 0, moved: Size = 0 }
