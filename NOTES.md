@@ -19,3 +19,26 @@
 5. Only data that the larger table displaces is moved.
 6. The cheaper plan is the one that's carried out.
 7. Growing needs only a few buffers, however large the volume is.
+
+## Other rules
+- Everything in the image past the volume's end is free space, which growth erases.
+- `--size` can't shrink an image. If it has no room for another cluster, `grow` succeeds, and leaves
+  the volume and the image's size as they are.
+- The end of a disk goes unused if wider entries would give no more clusters than narrow ones, or if
+  the volume has the 4,294,967,294 clusters that 32 bits can number.
+- The table never shrinks, and the size of a cluster never changes.
+- Evacuating isn't possible if its retired numbers would need wider entries than the count does.
+- A plan isn't possible unless its journal fits in the clusters that it adds. If neither does, which
+  takes a very small growth, `grow` refuses. Nothing is kept outside the image.
+- `preview` and `grow` refuse a volume with a broken chain, a lost cluster, or a file that shares a
+  cluster with the catalog. Two files that share clusters are refused too, unless as many others are
+  lost. Then it goes unnoticed, and both keep their bytes.
+- Moves are recorded every 16 MB. A resumed run copies the unrecorded ones again, and any whose copies
+  were lost. The count that it prints is the whole growth's, with each cluster counted once.
+- An interrupted growth remembers its size, once its first header is written. Until the header is
+  switched, the files can be read, and another `--size` can be chosen, down to the old volume's.
+  After that, `list`, `extract` and any other size are refused until `grow` has finished.
+- Commands on one image take turns, apart from those that only read.
+- `create` and `extract` never replace a file. A volume holds the names and bytes of plain files and
+  folders, and no modes or times. `create` refuses links and devices.
+- Sizes such as 64M are in powers of 1,024.
