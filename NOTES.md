@@ -28,8 +28,9 @@
   the volume has the 4,294,967,294 clusters that 32 bits can number.
 - The table never shrinks, and the size of a cluster never changes.
 - Evacuating isn't possible if its retired numbers would need wider entries than the count does.
-- A plan isn't possible unless its journal fits in the clusters that it adds. If neither does, which
-  takes a very small growth, `grow` refuses. Nothing is kept outside the image.
+- A plan isn't possible unless its journal fits in the clusters that it adds. The journal is at most
+  about the size of the entries and the catalog. If neither plan's fits, `grow` refuses, since nothing
+  is kept outside the image.
 - `preview` and `grow` refuse a volume with a broken chain, a lost cluster, or a file that shares a
   cluster with the catalog. Two files that share clusters are refused too, unless as many others are
   lost. Then it goes unnoticed, and both keep their bytes.

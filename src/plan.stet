@@ -114,6 +114,14 @@ pub proof fn no_cluster_is_lost_or_doubled(plan: Plan, slot: Count, new_slot: Co
   claim (plan.new_slot(slot) == new_slot) == (plan.old_slot(new_slot) == slot)
 }
 
+pub proof fn links_follow_their_clusters(plan: Plan, number: Entry, other: Entry) {
+  require plan.source.has_cluster(number), plan.source.has_cluster(other)
+
+  claim plan.target.cluster_offset(plan.relink(number))
+    == plan.destination(number - plan.source.first_number())
+  claim if other != number { plan.relink(other) != plan.relink(number) }
+}
+
 // A link leads to the same bytes of the disk as before, unless the new table covers them. Then it
 // leads to a cluster that's clear of the old volume, the new table and the journal.
 pub proof fn only_displaced_clusters_move(plan: Plan, number: Entry) {
