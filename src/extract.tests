@@ -24,6 +24,28 @@ test "scattered files come out as the plain reader reads them" (sizes: List<u16>
   for file in model.parse(bytes).files { expect io.read("out/{file.name}") == file.contents }
 }
 
+test "folders come out too, even empty ones and those whose paths are longer than a cluster" {
+  bytes = Recipe {
+    clusters: 60,
+    file_sizes: List.filled(5, 600),
+    folders: List.filled(6, 200),
+    scatter_seed: 1,
+  }.image()
+
+  extract_image(bytes)
+
+  files = model.parse(bytes).files
+  expect io.walk("out", _ => true).size == 11 and files.count(file => file.is_folder) == 6
+  for file in files {
+    folder = io.Folder.open_to_read("out")
+    if file.is_folder {
+      expect folder.stat(file.name)?.kind == :folder
+    } else {
+      expect folder.read(file.name) == file.contents
+    }
+  }
+}
+
 test "a name can't lead out of the folder" {
   var bytes = Recipe { clusters: 10, file_sizes: [1, 1] }.image()
   at = bytes.find_bytes("1nnn") else panic("the second name is in the catalog")

@@ -44,17 +44,24 @@ fn grow_and_check(strategy: Strategy, disk_size: Size) -> Bool {
   true
 }
 
+type FolderSizes = List<u8> where it.size <= 3
+
 test "any volume keeps its files through a series of growths" (
   clusters: u8,
   sizes: List<u16>,
+  folders: FolderSizes,
   seed: u8?,
   steps: [(Strategy, u8, u8); 3],
 ) {
-  Fs.files["disk"] = Recipe {
+  var recipe = Recipe {
     clusters: sizes.size + 1 + clusters,
     file_sizes: sizes.map(size => Int(size)),
+    folders: folders.map(size => 1 + Int(size) * 5),
     scatter_seed: seed.map(number => Int(number)),
-  }.image()
+  }
+
+  recipe.clusters = max(recipe.clusters, recipe.catalog_clusters() + clusters)
+  Fs.files["disk"] = recipe.image()
 
   for (strategy, pages, extra) in steps {
     _ = grow_and_check(strategy, disk().size + Int(pages) * 4096 + Int(extra) * 100)
@@ -92,6 +99,32 @@ test "large clusters move too" {
   sizes = [4096, 100_000, 1]
   Fs.files["disk"] = Recipe { clusters: 40, cluster_size: 4096, file_sizes: sizes }.image()
   expect grow_and_check(each(Strategy.all), 20 << 20)
+}
+
+test "a name can end anywhere about a cluster's edge, or be as long as the format allows" {
+  // After the first head, these end a cell before an edge, on it, and just past it.
+  name_size = each(480, 496, 497, 992, 1008, 1009, 65_535 - "/1nnnnnnnnnnnnnnn".size)
+  Fs.files["disk"] = Recipe {
+    clusters: 300,
+    file_sizes: [700, 700, 700],
+    folders: [name_size],
+    scatter_seed: 4,
+  }.image()
+
+  expect model.parse(disk()).files.map(file => file.name.size) == [name_size, 1, name_size + 17, 31]
+  expect grow_and_check(each(Strategy.all), 3 << 20)
+}
+
+test "a name that looks like records isn't relinked" {
+  var bytes = Recipe { clusters: 20, file_sizes: [700], folders: [1600] }.image()
+  lookalike: [u8; 16] = [2, 0, 0, 0, 0, 0, 1, 0, 1, 0, 0, 0, 0, 0, 0, 0]
+  at = bytes.find_bytes("dddd") else panic("the folder's name is in the catalog")
+  for cell in 0..100 {
+    bytes[at + cell * 16..at + cell * 16 + 16].copy_from(lookalike)
+  }
+
+  Fs.files["disk"] = bytes
+  expect grow_and_check(each(Strategy.all), 1 << 20)
 }
 
 const grown_size = 700 << 10

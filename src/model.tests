@@ -3,13 +3,16 @@
 import crc
 import random
 
-pub data File { name: Text, contents: List<u8> }
+pub data File { name: Text, contents: List<u8> = [], is_folder: Bool = false }
 
 // What to build. The files take what's left once the catalog has its clusters, so late ones may be
 // cut short. Free clusters are full of junk.
 pub data Recipe {
   clusters: Int,
   file_sizes: List<Int>,
+  // The size of each folder's own name. Each is inside the one before, and the files are dealt out
+  // among the top and the folders.
+  folders: List<Int> = [],
   cluster_size: Int = 512,
   retired: Int = 0,
   scatter_seed: Int? = none,  // without one, the clusters are used from the front
@@ -29,6 +32,26 @@ fn width_of(clusters: Int) -> Int {
   [8, 12, 16, 32].first_where(bits => clusters + 2 <= 1 << bits) else panic("too many clusters")
 }
 
+// Returns the folders' paths, and then the files'.
+fn Recipe.names(self) -> List<Text> {
+  var names = List<Text>(), prefixes: List<Text> = [""]
+  for depth, size in @folders {
+    names.push(prefixes[depth] + "d".repeat(size))
+    prefixes.push("{names[depth]}/")
+  }
+
+  // The names vary in size, so that some fill their last cell and some span two clusters.
+  for index in 0..@file_sizes.size {
+    names.push(prefixes[index % prefixes.size] + "{index}".pad_end(index * 15 % 41 + 1, 'n'))
+  }
+
+  names
+}
+
+pub fn Recipe.catalog_clusters(self) -> Int {
+  @names().sum(name => 16 + name.size.round_up(16)).ceil_div(@cluster_size)
+}
+
 pub fn Recipe.image(self) -> List<u8> {
   width = width_of(@clusters)
   table_size = ((@retired + @clusters) * width).ceil_div(8).round_up(@cluster_size)
@@ -39,16 +62,16 @@ pub fn Recipe.image(self) -> List<u8> {
   var image = List.filled(8192 + table_size, u8(0))
   image.grow_by(@clusters * @cluster_size, 0xee)
 
-  // The names vary in size, so that some fill their last cell and some span two clusters.
-  names = List.filled_by(@file_sizes.size, index => "{index}".pad_end(index * 15 % 41 + 1, 'n'))
-  catalog_clusters = names.sum(name => 16 + name.size.round_up(16)).ceil_div(@cluster_size)
+  catalog_clusters = @catalog_clusters()
   var records = List<u8>()
-  for index, name in names {
-    size = min(@file_sizes[index], (unused.size - catalog_clusters) * @cluster_size)
+  for index, name in @names() {
+    is_folder = index < @folders.size
+    room = (unused.size - catalog_clusters) * @cluster_size
+    size = if is_folder { 0 } else { min(@file_sizes[index - @folders.size], room) }
     var contents = List.filled(size, u8.wrap(index))
     for at in 0..size by 64 { contents[at] = u8(rng.below(256)) }
     records.put_le32(u32(@write_chain(edit image, edit unused, contents)))
-    records.put_le16(0)
+    records.put_le16(u16(Int(is_folder)))
     records.put_le16(u16(name.size))
     records.put_le64(u64(size))
     records.extend(name)
@@ -113,10 +136,12 @@ pub fn parse(image: [u8]) -> Volume {
   records = reader.take_chain(header.load_le32(24), Int(header.load_le64(28)))
   var at = 0
   while at < records.size {
-    name = records[at + 16..at + 16 + records.load_le16(at + 6)].utf8_lossy()
+    (kind, name_end) = (records.load_le16(at + 4), at + 16 + records.load_le16(at + 6))
+    name = records[at + 16..name_end].utf8() else panic("the tests' names are text")
     contents = reader.take_chain(records.load_le32(at), Int(records.load_le64(at + 8)))
-    at += 16 + name.size.round_up(16)
-    reader.volume.files.push(File { name, contents })
+    at = name_end.round_up(16)
+    expect kind <= 1 and records[name_end..at].all(byte => byte == 0)
+    reader.volume.files.push(File { name, contents, is_folder: kind == 1 })
   }
 
   expect reader.links.all(entry => entry == 0)

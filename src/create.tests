@@ -1,0 +1,22 @@
+import system { FakeDisk }
+import ./model { File }
+
+with Fs, Disk, FileInfo, FileControl = FakeDisk.new()
+
+test "the plain reader finds just the files and folders that were copied in" {
+  step = "d".repeat(250)
+  expected = [
+    File { name: step, is_folder: true },
+    File { name: "{step}/{step}", is_folder: true },
+    File { name: "{step}/{step}/{step}", contents: List.filled_by(600_000, at => u8(at % 251)) },
+    File { name: "empty" },
+    File { name: "index.html", contents: "<h1>Bakery</h1>".bytes },
+  ]
+
+  for file in expected {
+    if not file.is_folder { Fs.files["site/{file.name}"] = file.contents }
+  }
+
+  create_volume("disk", 1 << 20, each(512, 65_536), "site")
+  expect model.parse(io.read("disk")).files == expected
+}
