@@ -69,8 +69,9 @@ fn prepare(file: io.File, header: Header, job: Job, checkpoint: Size) -> (Size, 
 
   claim never uses files except [files.read, io.File.write_at, io.File.resize, io.File.sync]
 
-  // If the host can't make a file of this size, that shows before anything has changed.
-  if file.size() < job.disk_size { file.resize(job.disk_size) }
+  // If the host can't make a file of this size, that shows before anything has changed. And an
+  // image that an interrupted run left larger is cut first, or resuming would grow to fill it.
+  if file.size() != job.disk_size { file.resize(job.disk_size) }
 
   record_moves(file, header, job, job.progress.moved)
   clear_added_space(file, job)

@@ -242,3 +242,17 @@ test "recorded moves aren't made again, unless their copies have been lost" {
   expect copied == if is_trimmed { 3 } else { 2 }
   expect now.files == model.parse(small_volume()).files
 }
+
+test "a smaller size that's chosen after an interruption is remembered too" {
+  Fs.files["disk"] = small_volume()
+  cut_power_during_growth(12, 0)
+  expect image.read_header(io.open("disk")).growth?.disk_size == grown_size
+
+  Disk.power_loss_after = each(0..max_changes)
+  _ = grow_disk(400 << 10) catch io.Error(_) {}
+  Disk.restart(each(0..4))
+  growth = image.read_header(io.open("disk")).growth else return
+  _ = grow_disk(none)
+  expect disk().size == growth.disk_size
+  expect model.parse(disk()).files == model.parse(small_volume()).files
+}
