@@ -23,7 +23,12 @@ It takes 512 bytes. The backup is read only if the first copy isn't valid.
 | 56 | 8 | When patching, the journal's offset |
 | 64 | 8 | When patching, the journal's size |
 | 72 | 4 | When patching, the journal's CRC-32 |
+| 76 | 1 | The repair bit, 0 or 1 |
 | 508 | 4 | The CRC-32 of the bytes before it |
+
+The copies are written one at a time, with a sync after each. The backup goes first, and takes the
+first copy's repair bit. But if the first copy isn't valid, or the two have different repair bits,
+the first copy goes first, and both take the opposite of the backup's bit.
 
 ## The table
 The table has an entry for each number from 2 up. The lowest numbers may be retired, so the cluster

@@ -10,6 +10,7 @@ pub const sector_size = 512
 pub type Sector = [u8; sector_size]
 
 const magic = "CHAINVOL"
+const repair_bit_at = 76
 const checksum_at = sector_size - 4
 
 pub data Header { layout: Layout, catalog: Chain, growth: Growth? = none }
@@ -24,8 +25,9 @@ pub type Stage =
 // Where a finished journal lies.
 pub data Journal { start: Size, size: Size, checksum: u32 }
 
-pub fn Header.encode(self) -> Sector {
+pub fn Header.encode(self, repair_bit: Bool = false) -> Sector {
   var sector = @fields()
+  sector[repair_bit_at] = u8(Int(repair_bit))
   sector.store_le32(checksum_at, checksum(sector))
   sector
 }
@@ -37,6 +39,11 @@ pub fn Header.decode(sector: Sector) -> Header? {
   }
 
   from_fields(sector)
+}
+
+// Returns none unless the sector is a whole header.
+pub fn repair_bit_of(sector: Sector) -> Bool? {
+  Header.decode(sector).map(_ => sector[repair_bit_at] != 0)
 }
 
 fn checksum(sector: Sector) -> u32 { crc.crc32(0, sector[..checksum_at]) }

@@ -5,7 +5,10 @@ fn sample() -> Header {
   }
 }
 
-test "a header reads back" (header: Header) { expect Header.decode(header.encode()) == header }
+test "a header reads back" (header: Header, repair_bit: Bool) {
+  sector = header.encode(repair_bit)
+  expect Header.decode(sector) == header and repair_bit_of(sector) == repair_bit
+}
 
 test "a header with any byte changed is refused" {
   var sector = sample().encode()

@@ -2,7 +2,7 @@
 
 import io
 import ./damage { Damage }
-import ./header { Header, sector_size }
+import ./header { Header, Sector, repair_bit_of, sector_size }
 
 const primary_at = 0
 const backup_at = 4096
@@ -41,20 +41,31 @@ pub fn read_settled_header(file: io.File) -> Header {
   header
 }
 
-// Makes all earlier writes durable, even a killed run's, and then replaces the header. The copy
-// that readers rely on is written last, so wherever a write is torn, they get the old header or the
-// new.
+// Makes all earlier writes durable, even a killed run's, and then replaces the header. A copy is
+// only written while the other is surely whole on the disk, so wherever a write is torn, readers
+// get the old header or the new.
 pub fn write_header(file: io.File, header: Header) {
   file.sync()
-  is_primary_whole = header_at(file, primary_at) is not none
-  order = if is_primary_whole { [backup_at, primary_at] } else { [primary_at, backup_at] }
+
+  // A torn primary is repaired first. If that sync fails, it reads back as whole though it isn't.
+  // So a repair flips its bit, and it stays first until the backup has the same one.
+  (primary_bit, backup_bit) = (repair_bit_at(file, primary_at), repair_bit_at(file, backup_at))
+  (order, bit) = if backup_bit is some(unflipped) and primary_bit != unflipped {
+    ([primary_at, backup_at], not unflipped)
+  } else {
+    ([backup_at, primary_at], primary_bit == true)
+  }
+
   for at in order {
-    file.write_at(at, header.encode())
+    file.write_at(at, header.encode(bit))
     file.sync()
   }
 }
 
-fn header_at(file: io.File, at: Int) -> Header? {
+fn header_at(file: io.File, at: Int) -> Header? { Header.decode(try sector_at(file, at)) }
+fn repair_bit_at(file: io.File, at: Int) -> Bool? { repair_bit_of(try sector_at(file, at)) }
+
+fn sector_at(file: io.File, at: Int) -> Sector? {
   var sector = [u8(0); sector_size]
-  if file.read_at(at, edit sector) < sector_size { none } else { Header.decode(sector) }
+  if file.read_at(at, edit sector) < sector_size { none } else { sector }
 }

@@ -1,5 +1,6 @@
 // Interrupts growth at each of its writes, on volumes that between them take every path through it.
 // growth.tests tries many more combinations of faults, on one small volume.
+import crc
 import io
 import system { FakeDisk }
 import ./growth { carry_out }
@@ -67,7 +68,7 @@ fn Trial.new(recipe: Recipe, disk_size: Size, checkpoint: Size) -> Trial {
 }
 
 // Wherever the fault strikes, the files can be read unless a journal is waiting. Another run then
-// leaves the very same image as if there had been no fault.
+// leaves the same image as if there had been no fault.
 fn Trial.interrupt_each_write(self, fault: Fault) {
   var stages = Set<Stage>()
   for changes in 0..@changes {
@@ -92,15 +93,19 @@ fn Trial.interrupt_each_write(self, fault: Fault) {
       expect grow_disk(@disk_size, @checkpoint)
         == if stage is :finished { 0 } else { @job.chosen.moved }
       Disk.restart(0)
-
-      // Compared here, so that a failure doesn't print both images.
-      is_same_image = io.read("disk") == @grown
-      expect is_same_image
+      expect is_same_volume(io.read("disk"), @grown)
     }
   }
 
   expect stages.has(:untouched) and stages.has(:moving) and stages.has(:patching)
   expect stages.has(:partly_moved) == (@job.chosen.moved > 0)
+}
+
+// Only the headers' repair bits may differ, and so their checksums.
+fn is_same_volume(a: [u8], b: [u8]) -> Bool {
+  a[8192..] == b[8192..] and [0, 4096].all(at => {
+    a[at..at + 76] == b[at..at + 76] and crc.crc32(0, a[at..at + 508]) == a.load_le32(at + 508)
+  })
 }
 
 fn each_fault() -> Fault {
