@@ -78,6 +78,15 @@ pub fn largest(disk_size: Size, cluster_size: ClusterSize, min_table: Count = 0)
       and layout.retired == 0
   }
 
+  // No layout that fits has more clusters, so it's only none if none fits.
+  claim every other: Layout {
+    if other.cluster_size == cluster_size
+        and other.table_clusters >= min_table
+        and other.end() <= disk_size {
+      result is some(layout) and layout.cluster_count >= other.cluster_count
+    }
+  }
+
   room = room_on(disk_size, cluster_size)
   cluster_bits = cluster_size * 8
   for width in entries.widest_first {

@@ -23,6 +23,21 @@ pub data Plan { source: Layout, target: Layout }
     and source.table_clusters <= target.table_clusters
     and source.cluster_count < target.cluster_count
 
+// Whether `target` is a larger volume that `source` could become on this disk.
+pub spec fn is_growth(source: Layout, target: Layout, disk_size: Int) -> Bool {
+  target.cluster_size == source.cluster_size
+    and target.table_clusters >= source.table_clusters
+    and target.cluster_count > source.cluster_count
+    and target.end() <= disk_size
+}
+
+// Whether `target` leaves no room for a cluster, and retires a number for each that its table
+// gains.
+spec fn is_evacuation(source: Layout, target: Layout, disk_size: Int) -> Bool {
+  disk_size - target.end() < target.cluster_size
+    and target.retired - source.retired == target.table_clusters - source.table_clusters
+}
+
 // Returns none if this strategy can't add a cluster.
 pub fn Strategy.plan(self, source: Layout, disk_size: Size) -> Plan? {
   claim if result is some(plan) { plan.source == source and plan.target.end() <= disk_size }
@@ -32,6 +47,27 @@ pub fn Strategy.plan(self, source: Layout, disk_size: Size) -> Plan? {
     every slot in plan.displaced_slots()..source.cluster_count {
       plan.relink(source.first_number() + slot) == source.first_number() + slot
     }
+  }
+
+  // Renumbering is possible whenever any larger volume fits, and none that fits is larger.
+  claim every other: Layout {
+    if self is :renumber and is_growth(source, other, disk_size) {
+      result is some(plan) and plan.target.cluster_count >= other.cluster_count
+    }
+  }
+
+  // The same is true of evacuating, among the volumes that fill the disk and keep the numbers. Its
+  // own is one of those.
+  claim every other: Layout {
+    if self is :evacuate
+        and is_growth(source, other, disk_size)
+        and is_evacuation(source, other, disk_size) {
+      result is some(plan) and plan.target.cluster_count >= other.cluster_count
+    }
+  }
+
+  claim if self is :evacuate and result is some(plan) {
+    is_evacuation(source, plan.target, disk_size)
   }
 
   target = try match self {
@@ -44,10 +80,28 @@ pub fn Strategy.plan(self, source: Layout, disk_size: Size) -> Plan? {
 
 // Returns none if the retired numbers would force wider entries than the cluster count requires.
 fn evacuated(source: Layout, disk_size: Size) -> Layout? {
+  claim every other: Layout {
+    if is_growth(source, other, disk_size) and is_evacuation(source, other, disk_size) {
+      result is some(target) and target.cluster_count >= other.cluster_count
+    }
+  }
+
   cluster_size = source.cluster_size
   room = room_on(disk_size, cluster_size)
+  prove every other: Layout {
+    if is_growth(source, other, disk_size) and is_evacuation(source, other, disk_size) {
+      other.table_clusters + other.cluster_count == room
+    }
+  }
+
   entry_count = try Count.of(source.retired + room - source.table_clusters)
   needed = table_for(entry_count, width_for(entry_count), cluster_size)
+  prove every other: Layout {
+    if is_growth(source, other, disk_size) and is_evacuation(source, other, disk_size) {
+      other.width() == width_for(entry_count) and other.table_clusters >= needed
+    }
+  }
+
   table_clusters = max(needed, source.table_clusters)
   cluster_count = try Count.of(room - table_clusters)
   retired = entry_count - cluster_count
