@@ -39,8 +39,35 @@ pub fn width_for(cluster_count: Int) -> Width {
   if cluster_count <= capacity(16) { 16 } else { 32 }
 }
 
+// The entry with this index, among those that are packed from `start` on, as FORMAT.md has it.
+pub spec fn unpacked(bytes: [u8], start: Int, width: Int, index: Int) -> Int {
+  claim 0 <= result < 1 << 32
+
+  match width {
+    8 => byte_at(bytes, start + index)
+    12 if index % 2 == 0 => pair_at(bytes, start + index / 2 * 3) % 4096
+    12 => pair_at(bytes, start + index / 2 * 3 + 1) / 16
+    16 => pair_at(bytes, start + index * 2)
+    else => quad_at(bytes, start + index * 4)
+  }
+}
+
+pub spec fn byte_at(bytes: [u8], at: Int) -> Int {
+  if 0 <= at < bytes.size { bytes[at] } else { 0 }
+}
+
+pub spec fn pair_at(bytes: [u8], at: Int) -> Int {
+  byte_at(bytes, at) + byte_at(bytes, at + 1) * 256
+}
+
+pub spec fn quad_at(bytes: [u8], at: Int) -> Int {
+  pair_at(bytes, at) + pair_at(bytes, at + 2) * 65_536
+}
+
 pub fn load(packed: [u8], width: Width, index: Size) -> Entry {
   require index < 1 << 32, (index + 1) * width <= packed.size * 8
+
+  claim result == unpacked(packed, 0, width, index)
 
   match width {
     8 => packed[index]
