@@ -1,4 +1,5 @@
-// What a plan has to write. The preview counts these changes, and growth makes the very same ones.
+// What a plan changes in the table and the catalog. The preview counts these patches, and growth
+// makes the very same ones.
 
 import io
 import ./allocation { TableReader, blank_page, build_page, is_blank, page_offset, slots_in }
@@ -6,23 +7,7 @@ import ./catalog
 import ./damage { Damage }
 import ./entries { Entry, end_of_chain, free }
 import ./header { Header }
-import ./image { buffer_size }
-import ./layout { Count }
 import ./plan { Plan }
-
-// Calls `visit` with the first slot and the length of each run of clusters that has to move. A run
-// fits in a buffer.
-pub fn each_move<E>(file: io.File, plan: Plan, first_slot: Count, visit: fn(Count, Count) fails E) {
-  max_length = buffer_size / plan.source.cluster_size
-  var links = TableReader(file, plan.source), next_slot = first_slot
-  while links.next_used(next_slot, plan.displaced_slots()) is some(slot) {
-    limit = min(max_length, plan.displaced_slots() - slot)
-    var length = 1
-    while length < limit and links.is_used(slot + length) { length += 1 }
-    visit(slot, length)
-    next_slot = slot + length
-  }
-}
 
 // Calls `visit` with the offset and the new bytes of each part of the table or the catalog that
 // changes. It takes the disk past the old volume to be zeros, apart from the moved clusters.

@@ -6,12 +6,13 @@
 //    replayed, and a last change of the header forgets it.
 
 import io
-import ./changes { each_move, each_patch }
+import ./changes { each_patch }
 import ./entries { Chain }
 import ./header { Growth, Header, Journal }
 import ./image
 import ./journal { Writer, replay }
 import ./layout { table_start }
+import ./moves { Moves }
 import ./plan { Plan }
 import ./survey { Job, Work }
 
@@ -106,17 +107,18 @@ fn clear_added_space(file: io.File, job: Job) {
 fn move_clusters(file: io.File, header: Header, job: Job, checkpoint: Size) -> Size {
   plan = job.chosen.plan
   var buffer = image.new_buffer(), moved = job.progress.moved, unrecorded = 0
-  each_move(file, plan, job.progress.next_slot, (slot, length) => {
-    edit run = buffer[..length * plan.source.cluster_size]
-    image.read_into(file, plan.source.slot_offset(slot), edit run)
-    file.write_at(plan.destination(slot), run)
-    moved += length
-    unrecorded += run.size
+  var moves = Moves(file, plan, job.progress.next_slot)
+  while moves.next_run() is some(run) {
+    edit clusters = buffer[..run.length * plan.source.cluster_size]
+    image.read_into(file, plan.source.slot_offset(run.first), edit clusters)
+    file.write_at(plan.destination(run.first), clusters)
+    moved += run.length
+    unrecorded += clusters.size
     if unrecorded >= checkpoint {
       record_moves(file, header, job, moved)
       unrecorded = 0
     }
-  })
+  }
 
   moved
 }

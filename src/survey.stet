@@ -1,10 +1,11 @@
 // Decides what `grow` has to do, without writing anything. `preview` prints the same decision.
 
 import io
-import ./changes { each_move }
 import ./header { Growth, Header, Journal }
-import ./layout { Count }
-import ./plan { Plan }
+import ./image { reads_agree }
+import ./layout { Count, Layout }
+import ./moves { Moves, covered_clusters, used_below }
+import ./plan { Plan, is_growth }
 import ./preview { Estimate, Preview }
 import ./soundness
 
@@ -30,6 +31,27 @@ pub Refusal is Shown {
 }
 
 pub fn survey(file: io.File, header: Header, requested: Size?) -> Work {
+  claim never uses files except [files.read]
+
+  // The job is the cheaper plan, for this volume and the size that was asked for.
+  claim if succeeds and result is :grow(job) {
+    job.preview.is_for(header.layout, job.disk_size)
+      and job.preview.choice() == job.chosen
+      and (requested is none or requested == job.disk_size)
+  }
+
+  // There's only nothing to do if no larger volume fits.
+  claim if succeeds and result is :nothing and requested is some(size) {
+    every other: Layout { not is_growth(header.layout, other, size) }
+  }
+
+  claim every disk: List<u8> {
+    if succeeds and reads_agree(disk) and result is :grow(job) {
+      job.chosen.moved == covered_clusters(disk, job.chosen.plan)
+        and job.progress.moved == used_below(disk, header.layout, job.progress.next_slot)
+    }
+  }
+
   if header.growth is some(growth) and growth.stage is :patching(journal) {
     if requested is some(size) and size != growth.disk_size {
       fail Refusal.unfinished(growth.disk_size)
@@ -70,15 +92,26 @@ fn choose_size(header: Header, image_size: Size, requested: Size?) -> Size {
 // The copies lie outside the volume, where they're lost if someone trims the image between runs. So
 // they only count if they still match their originals.
 fn confirmed_progress(file: io.File, plan: Plan, recorded: Size) -> Progress {
-  var progress = Progress {}, is_intact = true
-  each_move(file, plan, 0, (slot, length) => {
-    if progress.moved >= recorded or not is_intact { return }
+  claim every disk: List<u8> {
+    if succeeds and reads_agree(disk) {
+      result.moved == used_below(disk, plan.source, result.next_slot)
+    }
+  }
 
-    size = length * plan.source.cluster_size
-    original = file.read_exact(plan.source.slot_offset(slot), size)
-    is_intact = file.read_exact(plan.destination(slot), size) == original
-    progress = Progress { next_slot: slot + length, moved: progress.moved + length }
-  })
+  var moves = Moves(file, plan), progress = Progress {}
+  while progress.moved < recorded and moves.next_run() is some(run) {
+    invariant moves.plan == plan and moves.next_slot == progress.next_slot
+    invariant every disk: List<u8> {
+      if reads_agree(disk) {
+        moves.matches(disk) and progress.moved == used_below(disk, plan.source, progress.next_slot)
+      }
+    }
 
-  if is_intact { progress } else { Progress {} }
+    size = run.length * plan.source.cluster_size
+    original = file.read_exact(plan.source.slot_offset(run.first), size)
+    if file.read_exact(plan.destination(run.first), size) != original { return Progress {} }
+    progress = Progress { next_slot: moves.next_slot, moved: progress.moved + run.length }
+  }
+
+  progress
 }
