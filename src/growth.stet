@@ -9,10 +9,10 @@ import io
 import ./changes { each_patch }
 import ./entries { Chain }
 import ./header { Growth, Header, Journal }
-import ./image
+import ./image { reads_agree }
 import ./journal { Writer, replay }
 import ./layout { table_start }
-import ./moves { Moves }
+import ./moves { Moves, Run, is_in_use, used_below }
 import ./plan { Plan }
 import ./survey { Job, Work }
 
@@ -63,6 +63,15 @@ fn prepare(file: io.File, header: Header, job: Job, checkpoint: Size) -> (Size, 
     at + bytes.size <= table_start or at >= header.layout.end()
   }
 
+  // Apart from the headers, that's all that it reads, so its own writes can't change what it finds.
+  claim before image.read_into(_, at, buffer) {
+    table_start <= at and at + buffer.size <= header.layout.end()
+  }
+
+  claim before io.File.read_exact(_, at, size) {
+    table_start <= at and at + size <= header.layout.end()
+  }
+
   claim before io.File.resize(_, size) { size >= header.layout.end() }
   claim before image.write_header(_, written) {
     written.layout == header.layout and written.catalog == header.catalog
@@ -105,15 +114,51 @@ fn clear_added_space(file: io.File, job: Job) {
 }
 
 fn move_clusters(file: io.File, header: Header, job: Job, checkpoint: Size) -> Size {
-  plan = job.chosen.plan
+  spec source = job.chosen.plan.source
+  spec first = job.progress.next_slot
+  spec end = job.chosen.plan.displaced_slots()
+
+  // It only copies displaced clusters that are in use, and that no earlier run has moved.
+  claim never uses files except [files.read, copy_run, record_moves]
+  claim before copy_run(_, plan, run, _) {
+    plan == job.chosen.plan
+      and first <= run.first
+      and run.first + run.length <= end
+      and every disk: List<u8> {
+        if reads_agree(disk) {
+          every slot in run.first..run.first + run.length { is_in_use(disk, source, slot) }
+        }
+      }
+  }
+
+  // It copies all of those, and counts them.
+  claim every disk: List<u8> {
+    if succeeds and reads_agree(disk) {
+      result == job.progress.moved + used_below(disk, source, end) - used_below(disk, source, first)
+        and every slot in first..end { not is_in_use(disk, source, slot) or was_copied(slot) }
+    }
+  }
+
   var buffer = image.new_buffer(), moved = job.progress.moved, unrecorded = 0
-  var moves = Moves(file, plan, job.progress.next_slot)
+  var moves = Moves(file, job.chosen.plan, job.progress.next_slot)
   while moves.next_run() is some(run) {
-    edit clusters = buffer[..run.length * plan.source.cluster_size]
-    image.read_into(file, plan.source.slot_offset(run.first), edit clusters)
-    file.write_at(plan.destination(run.first), clusters)
+    invariant moves.plan == job.chosen.plan and first <= moves.next_slot
+    invariant every disk: List<u8> {
+      if reads_agree(disk) {
+        moves.matches(disk)
+          and moved
+            == job.progress.moved
+              + used_below(disk, source, moves.next_slot)
+              - used_below(disk, source, first)
+          and every slot in first..moves.next_slot {
+            not is_in_use(disk, source, slot) or was_copied(slot)
+          }
+      }
+    }
+
+    copy_run(file, moves.plan, run, edit buffer)
     moved += run.length
-    unrecorded += clusters.size
+    unrecorded += run.length * moves.plan.source.cluster_size
     if unrecorded >= checkpoint {
       record_moves(file, header, job, moved)
       unrecorded = 0
@@ -121,6 +166,28 @@ fn move_clusters(file: io.File, header: Header, job: Job, checkpoint: Size) -> S
   }
 
   moved
+}
+
+spec fn was_copied(slot: Int) -> Bool {
+  any copy_run(_, _, run, _) returned _ { run.first <= slot < run.first + run.length }
+}
+
+fn copy_run(file: io.File, plan: Plan, run: Run, edit buffer: [u8]) {
+  proved require 0 < run.length and run.first + run.length <= plan.displaced_slots()
+
+  // Its one write takes the run's own bytes to their destination.
+  claim if succeeds { io.File.write_at returned _ }
+  claim before io.File.write_at(_, at, bytes) {
+    at == plan.destination(run.first)
+      and bytes.size == run.length * plan.source.cluster_size
+      and every disk: List<u8> {
+        if reads_agree(disk) { appears_at(disk, bytes, plan.source.slot_offset(run.first)) }
+      }
+  }
+
+  edit clusters = buffer[..run.length * plan.source.cluster_size]
+  image.read_into(file, plan.source.slot_offset(run.first), edit clusters)
+  file.write_at(plan.destination(run.first), clusters)
 }
 
 fn write_journal(file: io.File, header: Header, plan: Plan) -> Journal {

@@ -191,3 +191,11 @@ pub proof fn only_displaced_clusters_move(plan: Plan, number: Entry) {
       and new_place + plan.source.cluster_size <= plan.spare_start()
   }
 }
+
+// So a run of them can be copied at once.
+pub proof fn displaced_neighbors_stay_neighbors(plan: Plan, first: Count, slot: Count) {
+  require first <= slot < plan.displaced_slots()
+
+  claim plan.destination(slot) - plan.destination(first)
+    == plan.source.slot_offset(slot) - plan.source.slot_offset(first)
+}
