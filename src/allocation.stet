@@ -11,30 +11,33 @@ pub const page_entries = 1024
 const max_page_size = page_entries * 4
 const zeros = [u8(0); max_page_size]
 
+// The largest table has 2^48 bytes, and the smallest page has 2^10.
+pub type Page = Int where 0 <= it <= 1 << 38
+
 // The entry that the table in an image has for a slot.
 pub spec fn entry_in(disk: [u8], layout: Layout, slot: Int) -> Int {
   opaque
   unpacked(disk, table_start, layout.width(), layout.retired + slot)
 }
 
-pub fn page_offset(layout: Layout, page: Size) -> Size {
+pub fn page_offset(layout: Layout, page: Page) -> Size {
   // The table may end partway through its last page.
   min(table_start + page * (page_entries / 8) * layout.width(), layout.table_end())
 }
 
-fn page_size(layout: Layout, page: Size) -> Size {
-  page_offset(layout, page + 1) - page_offset(layout, page)
+pub fn page_size(layout: Layout, page: Page) -> Size {
+  min(page_entries / 8 * layout.width(), layout.table_end() - page_offset(layout, page))
 }
 
 // Returns the first slot whose entry is in this page, and the one after the last. A page may have
 // none.
-pub fn slots_in(layout: Layout, page: Size) -> (Count, Count) {
+pub fn slots_in(layout: Layout, page: Page) -> (Count, Count) {
   first = page * page_entries - layout.retired
   (first.clamp(0, layout.cluster_count), (first + page_entries).clamp(0, layout.cluster_count))
 }
 
 // A page that begins `buffer` holds the entries of its slots.
-pub proof fn page_holds_entry(disk: [u8], layout: Layout, page: Size, buffer: [u8], slot: Count) {
+pub proof fn page_holds_entry(disk: [u8], layout: Layout, page: Page, buffer: [u8], slot: Count) {
   require slot < layout.cluster_count, (layout.retired + slot) / page_entries == page
   require page_size(layout, page) <= buffer.size
   require appears_at(disk, buffer[..page_size(layout, page)], page_offset(layout, page))
@@ -54,7 +57,7 @@ pub proof fn page_holds_entry(disk: [u8], layout: Layout, page: Size, buffer: [u
   cases layout.width()
 }
 
-pub fn blank_page(layout: Layout, page: Size) -> List<u8> {
+pub fn blank_page(layout: Layout, page: Page) -> List<u8> {
   List.filled(page_size(layout, page), u8(0))
 }
 
@@ -67,7 +70,7 @@ pub fn is_blank(packed: [u8]) -> Bool {
 }
 
 // Returns a page of a table, asking for the entry of each of its slots in turn.
-pub fn build_page<E>(layout: Layout, page: Size, entry_of: fn(Count) -> Entry fails E) -> List<u8> {
+pub fn build_page<E>(layout: Layout, page: Page, entry_of: fn(Count) -> Entry fails E) -> List<u8> {
   var packed = blank_page(layout, page)
   width = layout.width()
   (first, end) = slots_in(layout, page)
@@ -82,7 +85,7 @@ pub fn build_page<E>(layout: Layout, page: Size, entry_of: fn(Count) -> Entry fa
 pub type TableReader {
   file: read io.File,
   pub readonly layout: Layout,
-  page: Size? = none,
+  page: Page? = none,
   is_page_blank: Bool = false,
   packed: List<u8> = List.filled(max_page_size, u8(0)),
 }
@@ -161,7 +164,7 @@ pub fn TableReader.next_used(edit self, first: Count, end: Count) -> Count? {
   none
 }
 
-fn TableReader.load_page(edit self, page: Size) {
+fn TableReader.load_page(edit self, page: Page) {
   claim @layout == old @layout
   claim if succeeds { @page == page }
   claim every disk: List<u8> {

@@ -86,10 +86,10 @@ pub fn store(edit packed: [u8], width: Width, index: Size, entry: Entry) {
   require entry < lowest_cluster + capacity(width)
 
   // The entry reads back, and no other changes, even one that shares a byte with it.
-  claim load(packed, width, index) == entry
+  claim unpacked(packed, 0, width, index) == entry
   claim every other in 0..1 << 32 {
     if other != index and (other + 1) * width <= packed.size * 8 {
-      load(packed, width, other) == load(old packed, width, other)
+      unpacked(packed, 0, width, other) == unpacked(old packed, 0, width, other)
     }
   }
 
