@@ -4,11 +4,11 @@
 import io
 import ./allocation { TableReader }
 import ./damage { Damage }
-import ./entries { Chain, Entry }
+import ./entries { Chain, pair_at, quad_at }
 import ./header { Header }
 import ./image
 
-const cell_size = 16
+pub const cell_size = 16
 pub const max_name_size = 65_535
 
 pub type Kind = file | folder
@@ -30,10 +30,14 @@ pub fn Record.encode(self) -> List<u8> {
   bytes
 }
 
-data Head { kind: Kind, name_size: Size, contents: Chain }
+pub data Head { kind: Kind, name_size: Size, contents: Chain }
 
-fn Head.decode(cell: [u8]) -> Head {
+pub fn Head.decode(cell: [u8]) -> Head {
   require cell.size == cell_size
+
+  claim if succeeds {
+    result.contents.first == quad_at(cell, 0) and result.name_size == pair_at(cell, 6)
+  }
 
   kind = Kind.all.get(cell.load_le16(4)) else fail Damage.bad_record
   name_size = cell.load_le16(6)
@@ -45,7 +49,7 @@ fn Head.decode(cell: [u8]) -> Head {
 pub fn each_record<E>(file: io.File, header: Header, visit: fn(Record) fails E) {
   var open_head: Head? = none
   var name = List<u8>()
-  each_cluster(file, header, (_, cells) => {
+  each_cluster(file, header, cells => {
     for cell in cells.chunks(cell_size) {
       head = open_head else {
         open_head = Head.decode(cell)
@@ -63,36 +67,14 @@ pub fn each_record<E>(file: io.File, header: Header, visit: fn(Record) fails E) 
   if open_head is not none { fail Damage.bad_record }
 }
 
-// Passes each record's first cluster through `relink`, and calls `visit` with the number and the
-// new cells of each cluster of the catalog that this changes. It writes nothing.
-pub fn each_relinked_cluster<E>(
-  file: io.File,
-  header: Header,
-  relink: fn(Entry) -> Entry fails E,
-  visit: fn(Entry, [u8]) fails E,
-) {
-  var head_at = 0  // from the start of the current cluster
-  each_cluster(file, header, (number, cells) => {
-    var relinked = copy cells
-    while head_at < cells.size {
-      head = Head.decode(cells[head_at..head_at + cell_size])
-      relinked.store_le32(head_at, u32(relink(head.contents.first)))
-      head_at += record_size(head.name_size)
-    }
-
-    head_at -= cells.size
-    if relinked != cells { visit(number, relinked) }
-  })
-}
-
-// Calls `visit` with the number of each of the catalog's clusters, and the cells that it holds.
-fn each_cluster<E>(file: io.File, header: Header, visit: fn(Entry, [u8]) fails E) {
+// Calls `visit` with the cells of each of the catalog's clusters.
+fn each_cluster<E>(file: io.File, header: Header, visit: fn([u8]) fails E) {
   if header.catalog.size % cell_size != 0 { fail Damage.bad_record }
 
   layout = header.layout
   var links = TableReader(file, layout), buffer = List.filled(layout.cluster_size, u8(0))
   links.each_run(header.catalog, layout.cluster_size, (number, size) => {
     image.read_into(file, layout.cluster_offset(number), edit buffer[..size])
-    visit(number, buffer[..size])
+    visit(buffer[..size])
   })
 }
