@@ -31,6 +31,18 @@ pub fn carry_out(
     last image.write_header(_, written) returned _ and written.growth?.stage == :patching(journal)
   }
 
+  // Once the moves are done, the headers describe the chosen plan's volume, and lead to its
+  // catalog.
+  claim before finish(_, switched, _, _, _) {
+    if work is :grow(job) {
+      switched.layout == job.chosen.plan.target
+        and switched.catalog.size == header.catalog.size
+        and (not header.layout.has_cluster(header.catalog.first)
+          or switched.layout.cluster_offset(switched.catalog.first)
+            == job.chosen.plan.destination(header.catalog.first - header.layout.first_number()))
+    }
+  }
+
   match work {
     :nothing => {
       // An earlier run may have been stopped before both copies of its last header were durable.

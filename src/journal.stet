@@ -4,19 +4,47 @@
 import crc
 import io
 import ./damage { Damage }
+import ./entries { byte_at, quad_at }
 import ./header { Journal }
-import ./image { buffer_size }
+import ./image { buffer_size, reads_agree }
 import ./layout { table_start }
 
 const head_size = 16
+
+// Whether the journal in `bytes` has this patch at `start`, as FORMAT.md lays it out.
+spec fn has_patch(bytes: [u8], start: Int, at: Int, patch: [u8]) -> Bool {
+  stored = quad_at(bytes, start + 12)
+  quad_at(bytes, start) + quad_at(bytes, start + 4) * (1 << 32) == at
+    and quad_at(bytes, start + 8) == patch.size
+    and stored <= patch.size
+    and every index, byte in patch {
+      byte == if index < stored { byte_at(bytes, start + 16 + index) } else { 0 }
+    }
+}
+
+// Where the patch begins that comes `count` after the one at `start`.
+spec fn skip_patches(bytes: [u8], start: Int, count: Int) -> Int {
+  decreases count
+
+  if count <= 0 { return start }
+  last = skip_patches(bytes, start, count - 1)
+  last + 16 + quad_at(bytes, last + 12)
+}
 
 // Returns how much of a journal a patch of these bytes takes.
 pub fn space_for(patch: [u8]) -> Size { head_size + without_trailing_zeros(patch).size }
 
 // Most of a much larger table is zeros, which would be a waste to write twice.
 fn without_trailing_zeros(bytes: [u8]) -> [u8] {
+  claim result.is_prefix_of(bytes) and every at in result.size..bytes.size { bytes[at] == 0 }
+
   var size = bytes.size
-  while size >= 8 and bytes.load_le64(size - 8) == 0 { size -= 8 }
+  while size >= 8 and bytes.load_le64(size - 8) == 0 {
+    invariant 0 <= size <= bytes.size and every at in size..bytes.size { bytes[at] == 0 }
+
+    size -= 8
+  }
+
   bytes[..size]
 }
 
@@ -29,12 +57,26 @@ pub fn Writer.new(start: Size) -> Writer {
 pub fn Writer.add(edit self, file: io.File, at: Size, patch: [u8]) {
   require patch.size <= buffer_size
 
-  stored = without_trailing_zeros(patch)
-  @pending.put_le64(u64(at))
-  @pending.put_le32(u32(patch.size))
-  @pending.put_le32(u32(stored.size))
-  @pending.extend(stored)
+  // However large the journal is, less than a buffer of it is kept between calls.
+  claim if succeeds { @pending.size < buffer_size }
+
+  append_patch(edit @pending, at, patch)
   if @pending.size >= buffer_size { @flush(file) }
+}
+
+fn append_patch(edit bytes: List<u8>, at: Size, patch: [u8]) {
+  spec start = old bytes.size
+  claim (old bytes).is_prefix_of(bytes) and has_patch(bytes, start, at, patch)
+  claim bytes.size == skip_patches(bytes, start, 1)
+
+  // This is what the preview allows for it.
+  claim bytes.size == start + space_for(patch)
+
+  stored = without_trailing_zeros(patch)
+  bytes.put_le64(u64(at))
+  bytes.put_le32(u32(patch.size))
+  bytes.put_le32(u32(stored.size))
+  bytes.extend(stored)
 }
 
 // The caller has to sync the file.
@@ -57,11 +99,33 @@ pub fn replay(file: io.File, journal: Journal) {
     table_start <= at and at + bytes.size <= journal.start
   }
 
+  // It makes the journal's patches, in order, and all of them.
+  claim before io.File.write_at(_, at, bytes) {
+    every disk: List<u8> {
+      if reads_agree(disk) {
+        has_patch(disk, skip_patches(disk, journal.start, io.File.write_at.calls.size), at, bytes)
+      }
+    }
+  }
+
+  claim every disk: List<u8> {
+    if succeeds and reads_agree(disk) {
+      skip_patches(disk, journal.start, io.File.write_at.calls.size) >= journal.start + journal.size
+    }
+  }
+
   var buffer = image.new_buffer()
   if checksum_of(file, journal, edit buffer) != journal.checksum { fail Damage.bad_journal }
 
   var head = [u8(0); head_size], next = journal.start
   while next < journal.start + journal.size {
+    invariant next >= journal.start
+    invariant every disk: List<u8> {
+      if reads_agree(disk) {
+        next == skip_patches(disk, journal.start, io.File.write_at.calls.size)
+      }
+    }
+
     image.read_into(file, next, edit head)
     at = Size.of(head.load_le64(0)) else fail Damage.bad_journal
     (size, stored) = (Int(head.load_le32(8)), Int(head.load_le32(12)))
