@@ -7,16 +7,33 @@ with Fs, Disk, FileInfo, FileControl = FakeDisk.new()
 
 fn disk() -> List<u8> { io.read("disk") }
 
+// What it would take to patch every page and every cluster of the catalog, up to the old volume's
+// last entry.
+fn largest_journal(plan: Plan, catalog_size: Int) -> Int {
+  Plan { source, target } = plan
+  pages = (target.table_clusters * target.cluster_size).ceil_div(128 * target.width())
+  entry_bytes = ((target.retired + source.cluster_count) * target.width()).ceil_div(64) * 8
+  16 * (pages + catalog_size.ceil_div(source.cluster_size)) + entry_bytes + catalog_size
+}
+
 // Grows the disk's volume by one strategy, even if it's the dearer, and checks the outcome against
 // the plain reader. Returns false if that strategy isn't possible.
 fn grow_and_check(strategy: Strategy, disk_size: Size) -> Bool {
   was = model.parse(disk())
   file = io.open_to_write("disk")
   header = image.read_header(file)
-  work = survey(file, header, disk_size) catch Refusal(:no_room_for_journal) { return false }
-  :grow(job) = work else return false
+  plan = strategy.plan(header.layout, disk_size) else return false
+  work = survey(file, header, disk_size) catch Refusal(:no_room_for_journal) {
+    expect plan.spare_size() < largest_journal(plan, header.catalog.size)
+    return false
+  }
+
+  :grow(job) = work else panic("this strategy has a plan")
   option = if strategy is :evacuate { job.preview.evacuate } else { job.preview.renumber }
-  :possible(chosen) = option else return false
+  :possible(chosen) = option else {
+    expect plan.spare_size() < largest_journal(plan, header.catalog.size)
+    return false
+  }
 
   earlier_writes = Disk.write_at.calls.size
   moved = carry_out(file, header, :grow(Job { ..job, chosen }))
@@ -41,6 +58,7 @@ fn grow_and_check(strategy: Strategy, disk_size: Size) -> Bool {
   writes = Disk.write_at.calls[earlier_writes..]
   expect writes.sum(call => if call.args.at < 8192 { 0 } else { call.args.data.size })
     == chosen.cost
+  expect writes.all(call => call.args.at + call.args.data.size <= plan.target.end())
   true
 }
 
@@ -125,6 +143,20 @@ test "a name that looks like records isn't relinked" {
 
   Fs.files["disk"] = bytes
   expect grow_and_check(each(Strategy.all), 1 << 20)
+}
+
+test "growth is only refused until its journal fits, and that may take the last added cluster" {
+  strategy = each(Strategy.all)
+  original = Recipe { clusters: 682, file_sizes: [400_000], scatter_seed: 5 }.image()
+  Fs.files["disk"] = original
+  var disk_size = original.size + 512
+  while not grow_and_check(strategy, disk_size) {
+    expect disk() == original
+    disk_size += 512
+  }
+
+  expect disk_size > original.size + 2 * 512
+  expect Disk.write_at.calls.any(call => call.args.at + call.args.data.size > disk_size - 512)
 }
 
 const grown_size = 700 << 10

@@ -116,6 +116,30 @@ test "a size that the host can't provide changes nothing" with scenarios {
   })
 }
 
+test "a growth that has no room for its journal is refused, and changes nothing" with scenarios {
+  with_tool(() => {
+    write_file("site/orders.txt", List.filled(340_000, u8('x')))
+    _ = run_command("create disk --size 350K --cluster-size 512 --from site")
+    original = read_file_bytes("disk")
+    expect run_command("{each("preview", "grow")} disk --size 351K")
+      == refusal("the added space can't hold the journal, so choose a larger size")
+    expect read_file_bytes("disk") == original
+  })
+}
+
+test "an image that has lost its end is refused, and not padded with zeros" with scenarios {
+  with_tool(() => {
+    _ = run_command(create_site)
+    bytes = read_file_bytes("disk") else panic("the volume was created")
+    write_file("disk", bytes[..10_000])
+    for command in ["grow disk --size 1M", "extract disk out"] {
+      expect run_command(command) == refusal("the image is shorter than its volume")
+    }
+
+    expect read_file_bytes("disk") == bytes[..10_000]
+  })
+}
+
 test "whatever fails, growing again finishes the job" with scenarios {
   with_tool(() => {
     _ = run_command(create_site)
