@@ -2,7 +2,7 @@
 
 import io
 import ./damage { Damage }
-import ./entries { Chain, Entry, byte_at, end_of_chain, free, lowest_cluster, unpacked }
+import ./entries { Chain, Entry, end_of_chain, free, lowest_cluster, unpacked }
 import ./image { reads_agree }
 import ./layout { Count, Layout, table_start }
 
@@ -48,13 +48,6 @@ pub proof fn page_holds_entry(disk: [u8], layout: Layout, page: Page, buffer: [u
   claim if (every byte in buffer[..page_size(layout, page)] { byte == 0 }) {
     entry_in(disk, layout, slot) == free
   }
-
-  at = page_offset(layout, page)
-  prove at == table_start + page * (page_entries / 8) * layout.width() by { cases layout.width() }
-  prove (index + 1) * layout.width() <= page_size(layout, page) * 8 by { cases layout.width() }
-  prove every k in 0..page_size(layout, page) { byte_at(disk, at + k) == byte_at(buffer, k) }
-  unfold entry_in(disk, layout, slot)
-  cases layout.width()
 }
 
 pub fn blank_page(layout: Layout, page: Page) -> List<u8> {

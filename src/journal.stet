@@ -39,12 +39,7 @@ fn without_trailing_zeros(bytes: [u8]) -> [u8] {
   claim result.is_prefix_of(bytes) and every at in result.size..bytes.size { bytes[at] == 0 }
 
   var size = bytes.size
-  while size >= 8 and bytes.load_le64(size - 8) == 0 {
-    invariant 0 <= size <= bytes.size and every at in size..bytes.size { bytes[at] == 0 }
-
-    size -= 8
-  }
-
+  while size >= 8 and bytes.load_le64(size - 8) == 0 { size -= 8 }
   bytes[..size]
 }
 
@@ -119,7 +114,6 @@ pub fn replay(file: io.File, journal: Journal) {
 
   var head = [u8(0); head_size], next = journal.start
   while next < journal.start + journal.size {
-    invariant next >= journal.start
     invariant every disk: List<u8> {
       if reads_agree(disk) {
         next == skip_patches(disk, journal.start, io.File.write_at.calls.size)

@@ -67,8 +67,6 @@ pub fn Moves.next_run(edit self) -> Run? {
       if reads_agree(disk) and (old self).matches(disk) {
         used_below(disk, @plan.source, end) == used_below(disk, @plan.source, @next_slot)
       }
-    } by {
-      count_run(disk, @plan.source, @next_slot, end, end)
     }
 
     @next_slot = end
@@ -110,11 +108,7 @@ proof fn count_run(disk: [u8], layout: Layout, start: Int, first: Int, end: Int)
 
   claim used_below(disk, layout, end) == used_below(disk, layout, start) + end - first
 
-  if start < end {
-    count_run(disk, layout, start, min(first, end - 1), end - 1)
-    unfold used_below(disk, layout, end)
-    unfold used_below(disk, layout, end - 1)
-  }
+  if start < end { count_run(disk, layout, start, min(first, end - 1), end - 1) }
 }
 
 // How many of the source's clusters are in use, and begin inside the target's table.
@@ -132,12 +126,7 @@ spec fn is_covered(plan: Plan, slot: Int) -> Bool {
 pub proof fn displaced_slots_are_the_covered_ones(disk: [u8], plan: Plan) {
   claim used_below(disk, plan.source, plan.displaced_slots()) == covered_clusters(disk, plan)
 
-  prove every slot in 0..plan.source.cluster_count {
-    is_covered(plan, slot) == (slot < plan.displaced_slots())
-  }
-
   count_covered(disk, plan, plan.source.cluster_count)
-  unfold covered_clusters(disk, plan)
 }
 
 proof fn count_covered(disk: [u8], plan: Plan, end: Int) {
@@ -149,9 +138,5 @@ proof fn count_covered(disk: [u8], plan: Plan, end: Int) {
       .count(slot => is_in_use(disk, plan.source, slot) and is_covered(plan, slot))
     == used_below(disk, plan.source, min(end, plan.displaced_slots()))
 
-  unfold used_below(disk, plan.source, min(end, plan.displaced_slots()))
-  if end > 0 {
-    count_covered(disk, plan, end - 1)
-    unfold used_below(disk, plan.source, min(end - 1, plan.displaced_slots()))
-  }
+  if end > 0 { count_covered(disk, plan, end - 1) }
 }

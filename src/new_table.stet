@@ -127,7 +127,6 @@ fn new_page(edit links: TableReader, plan: Plan, page: Page) -> List<u8> {
   (width, retired) = (plan.target.width(), plan.target.retired)
   (first, end) = slots_in(plan.target, page)
   for slot in first..end {
-    invariant links.layout == plan.source and packed.size == page_size(plan.target, page)
     invariant every disk: List<u8> {
       if reads_agree(disk) and (old links).matches(disk) {
         links.matches(disk) and every index in 0..page_entries {

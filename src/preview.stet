@@ -87,7 +87,6 @@ fn count_moves(file: io.File, plan: Plan) -> Size {
 
   var moves = Moves(file, plan), moved = 0
   while moves.next_run() is some(run) {
-    invariant moves.plan == plan
     invariant every disk: List<u8> {
       if reads_agree(disk) {
         moves.matches(disk) and moved == used_below(disk, plan.source, moves.next_slot)
