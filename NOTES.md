@@ -28,6 +28,7 @@
   the volume has the 4,294,967,294 clusters that 32 bits can number.
 - The table never shrinks, and the size of a cluster never changes.
 - Evacuating isn't possible if its retired numbers would need wider entries than the count does.
+- Evacuating may give slightly fewer clusters than renumbering would, and still wins if it's cheaper.
 - A plan isn't possible unless its journal fits in the clusters that it adds. The journal is at most
   about the size of the entries and the catalog. If neither plan's fits, `grow` refuses, since nothing
   is kept outside the image.
@@ -39,6 +40,7 @@
 - An interrupted growth remembers its size, once its first header is written. Until the header is
   switched, the files can be read, and another `--size` can be chosen, down to the old volume's.
   After that, `list`, `extract` and any other size are refused until `grow` has finished.
+- If the image is made larger before the header is switched, resuming with no `--size` fills it.
 - Commands on one image take turns, apart from those that only read.
 - `create` and `extract` never replace a file. A volume holds the names and bytes of plain files and
   folders, and no modes or times. `create` refuses links and devices.

@@ -38,25 +38,53 @@ A 2 GB volume of 200,000 files in 512-byte clusters grew to 4 GB in 0.3 s, and o
 Growing took about 1.2 MB of memory at every size, up to the format's limit of 4 billion clusters.
 
 ## What's proved
+Of a plan:
 - Entries widen exactly when the new cluster count is too large for the old width.
 - A plan fits on its disk, and gives each cluster a place of its own. That's its old place, unless
   the new table covers it. Then it's clear of the old volume, the new table and the journal's space.
-- Evacuating keeps the number of each cluster that stays.
-- Of the plans that were found possible, none has a lower estimated cost than the chosen one.
+- Renumbering has a plan whenever a larger volume fits, and gets as many clusters as any that fits
+  without shrinking the table. Evacuating keeps the number of each cluster that stays. It has a plan
+  whenever the disk can be filled by retiring a number for each cluster that the table gains, and
+  gets as many clusters as that allows. Either may still be refused for want of room for its journal.
+- Of the plans whose journals fit, the one with the lower estimated cost is chosen, and the header
+  is switched to that plan's layout and catalog.
+- The preview's count of moves is the number of clusters in use that the new table covers.
+
+Of what's written, each step by itself:
+- Growth copies the bytes of each displaced cluster in use to its planned place, and copies no other.
+  A resumed run starts where it finds that the last one got to, and counts those before as moved.
+- Each table page that's patched holds just the planned links. A page is only passed over if the old
+  table has those already, or if it's all free and lies past the old volume.
+- Each patch to the catalog relinks its records' first clusters, changes no other byte, and goes
+  where its cluster ends up. A cluster is only passed over if none of that changes it.
+- A patch is encoded in the journal as FORMAT.md says. Replay makes all of a journal's patches in
+  order, and only after a header that names it has been written. It can't overwrite a header or the
+  journal.
 - Moving the clusters and saving the journal never overwrite or cut off the old table or clusters.
-- A journal is replayed only after a header that names it has been written, and can't overwrite a
-  header or itself.
 - A table entry reads back as it was stored, and changes no other. A header's fields read back too.
 - `preview` only reads and locks. The compiler checks this one.
 
+The claims about an image's contents suppose that nobody else changes it while it's being read.
+
 ## What's only tested
-- That the bytes written follow the plan, so that every file keeps its name and contents. Both plans
-  are checked against a separate, plain reader of the format, on generated and fragmented volumes.
-- That growth resumes. A small growth gets a kill, a failure and a torn power cut at each of its
-  writes, and a second cut as it resumes. test/kill.sh kills the real program.
-- That the preview's count of moves, and of bytes, is what's written. The count of moves is also
-  checked on every run, before the header is switched.
-- That a volume gets as many clusters as its disk has room for, and that memory stays small.
+- That the steps add up, so that every file keeps its name and bytes. No proof covers passing the
+  patches to the journal, writing it out, or zeroing the added space. Both plans are checked against a
+  separate, plain reader of the format, on generated and fragmented volumes, with folders and with
+  names up to the longest allowed.
+- That growth resumes, including the order of its syncs, and which earlier copies it trusts.
+  - A small growth gets a kill, a failure and a torn power cut at each of its writes, and a second
+    cut as it resumes.
+  - Larger ones get a torn power cut at each write, and all but the largest get a failure too. They
+    cover both plans, retired numbers, a table of several pages, and a journal and a run of moves
+    that are larger than a buffer.
+  - test/kill.sh kills the real program before and after it records some moves, and as it patches.
+- That the estimated cost is the number of bytes written, and that a journal which would fit isn't
+  refused. Each run also checks, before it switches the header, that it has moved as many clusters as
+  its preview showed.
+- That memory stays small. test/memory.stet holds it to 3 MB on a volume of 150,000 files that are
+  wholly fragmented, and needs GNU time. test/largest.sh holds it to 8 MB at the format's limit,
+  and is skipped on a host that can't make a sparse file of 3 TB.
 - `create`, `list`, `extract`, and the refusal of damaged images.
 
-All of this takes the disk to honor a sync, and a torn write to spoil only its own 512-byte sectors.
+All of this takes the disk to honor a sync that succeeds, to keep the old bytes after one that fails,
+and a torn write to spoil only its own 512-byte sectors.

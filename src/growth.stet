@@ -187,7 +187,7 @@ spec fn was_copied(slot: Int) -> Bool {
 fn copy_run(file: io.File, plan: Plan, run: Run, edit buffer: [u8]) {
   proved require 0 < run.length and run.first + run.length <= plan.displaced_slots()
 
-  // Its one write takes the run's own bytes to their destination.
+  // It writes the run's own bytes, and only at their destination.
   claim if succeeds { io.File.write_at returned _ }
   claim before io.File.write_at(_, at, bytes) {
     at == plan.destination(run.first)
