@@ -46,8 +46,8 @@ Of a plan:
   without shrinking the table. Evacuating keeps the number of each cluster that stays. It has a plan
   whenever the disk can be filled by retiring a number for each cluster that the table gains, and
   gets as many clusters as that allows. Either may still be refused for want of room for its journal.
-- Of the plans whose journals fit, the one with the lower estimated cost is chosen, and the header
-  is switched to that plan's layout and catalog.
+- Of the plans whose journals were found to fit, the one with the lower estimated cost is chosen,
+  and the header is switched to that plan's layout and catalog.
 - The preview's count of moves is the number of clusters in use that the new table covers.
 
 Of what's written, each step by itself:
@@ -78,9 +78,9 @@ The claims about an image's contents suppose that nobody else changes it while i
     cover both plans, retired numbers, a table of several pages, and a journal and a run of moves
     that are larger than a buffer.
   - test/kill.sh kills the real program before and after it records some moves, and as it patches.
-- That the estimated cost is the number of bytes written, and that a journal which would fit isn't
-  refused. Each run also checks, before it switches the header, that it has moved as many clusters as
-  its preview showed.
+- That the estimated cost is the number of bytes written, and that a plan is only refused when
+  the added space is less than its journal might take. Each run also checks, before it switches the
+  header, that it has moved as many clusters as its preview showed.
 - That memory stays small. test/memory.stet holds it to 3 MB on a volume of 150,000 files that are
   wholly fragmented, and needs GNU time. test/largest.sh holds it to 8 MB at the format's limit,
   and is skipped on a host that can't make a sparse file of 3 TB.
