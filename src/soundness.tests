@@ -49,3 +49,8 @@ test "no damaged byte of the table or the catalog causes a panic" (offset: u8, b
   used = verify_with(each(entry_at(2), catalog_at) + offset % 64, byte) catch Damage(_) { return }
   expect used == 5
 }
+
+test "a link that strays into another file is found, though as many clusters are lost as shared" {
+  expect verify_with(entry_at(2), 5) fails Damage.shared_clusters
+  expect verify_with(catalog_at, 4) fails Damage.shared_clusters
+}
