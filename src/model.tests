@@ -108,6 +108,25 @@ fn Recipe.write_chain(self, edit image: List<u8>, edit unused: List<Int>, conten
   numbers.first() else 1
 }
 
+// A link is one of the table's 12 entries, or the first cluster of one of the 6 records.
+pub type LinkIndex = Int where 0 <= it < 18
+pub type LinkTarget = Int where 0 <= it < 16
+
+// A small volume, with files of the same length and of different ones, in which these links have
+// been overwritten.
+pub fn with_stray_links(strays: [(LinkIndex, LinkTarget)]) -> List<u8> {
+  recipe = Recipe { clusters: 12, file_sizes: [1000, 1000, 500, 500, 1500, 0], scatter_seed: 1 }
+  var image = recipe.image(), offsets = List.filled_by(recipe.clusters, index => 8192 + index)
+  var at = parse(image).places[0].1
+  for name in recipe.names() {
+    offsets.push(at)
+    at += 16 + name.size.round_up(16)
+  }
+
+  for (link, target) in strays { image[offsets[link]] = u8(target) }
+  image
+}
+
 // Fails the test unless the image is sound, with no cluster lost or in two chains.
 pub fn parse(image: [u8]) -> Volume {
   header = if crc.crc32(0, image[..508]) == image.load_le32(508) { image } else { image[4096..] }

@@ -1,6 +1,6 @@
 import system { FakeDisk }
 import ./image
-import ./model { Recipe }
+import ./model { LinkIndex, LinkTarget, Recipe }
 
 with Fs, Disk, FileInfo, FileControl = FakeDisk.new()
 
@@ -53,4 +53,22 @@ test "no damaged byte of the table or the catalog causes a panic" (offset: u8, b
 test "a link that strays into another file is found, though as many clusters are lost as shared" {
   expect verify_with(entry_at(2), 5) fails Damage.shared_clusters
   expect verify_with(catalog_at, 4) fails Damage.shared_clusters
+}
+
+fn expect_only_sound_volume_passes(strays: [(LinkIndex, LinkTarget)]) {
+  bytes = model.with_stray_links(strays)
+  used = verify_image(bytes) catch Damage(_) {
+    expect bytes != model.with_stray_links([])
+    return
+  }
+
+  expect used == model.parse(bytes).places.size
+}
+
+test "wherever one link strays, a volume that passes is sound to the plain reader" {
+  expect_only_sound_volume_passes([(each(0..18), each(0..16))])
+}
+
+test "the same holds when several stray" (strays: [(LinkIndex, LinkTarget); 3]) {
+  expect_only_sound_volume_passes(strays[..each(2, 3)])
 }
