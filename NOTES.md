@@ -32,9 +32,9 @@
 - A plan isn't possible unless its journal fits in the clusters that it adds. The journal is at most
   about the size of the entries and the catalog. If neither plan's fits, `grow` refuses, since nothing
   is kept outside the image.
-- `preview` and `grow` refuse a volume with a broken chain, a lost cluster, or a file that shares a
-  cluster with the catalog. Two files that share clusters are refused too, unless as many others are
-  lost. Then it goes unnoticed, and both keep their bytes.
+- `list`, `preview` and `grow` fail on a volume with a broken chain, a lost cluster, or two chains that
+  share a cluster. To keep memory small, files are compared by a 64-bit fingerprint, which never misses
+  one stray link, and could miss several by a rare chance.
 - Moves are recorded every 16 MB. A resumed run copies the unrecorded ones again, and any whose copies
   were lost. The count that it prints is the whole growth's, with each cluster counted once.
 - An interrupted growth remembers its size, once its first header is written. Until the header is
