@@ -26,17 +26,50 @@ fn grow_disk(disk_size: Size) {
 
 fn files_on_disk() -> List<File> { model.parse(io.read("disk")).files }
 
-// Fails the write or the sync that comes after `changes` others, and then grows again.
-fn grow_despite_failure(disk_size: Size, changes: Int) {
-  Fs.failing_changes = [Disk.changes_tried + changes]
-  grow_disk(disk_size) catch io.Error(_) {}
+// More than the writes, resizes and syncs of any of these growths.
+const max_changes = 64
+
+// Fails the write or the sync that comes after `changes` others.
+fn fail_during_growth(disk_size: Size, changes: Int) {
+  Fs.failing_changes = [changes]
+  grow_disk(disk_size) catch io.Error(_) { expect changes < max_changes - 1 }
   Fs.failing_changes = []
+}
+
+fn grow_despite_failure(disk_size: Size, changes: Int) {
+  fail_during_growth(disk_size, changes)
   grow_disk(disk_size)
   Disk.restart(0)
 }
 
 test "links that move to a page of the table that was never written survive a failed sync" {
   files = create_disk(4 << 20, 30_000)
-  grow_despite_failure(5 << 20, each(0..24))
+  grow_despite_failure(5 << 20, each(0..max_changes))
+  expect files_on_disk() == files
+}
+
+// Returns a disk's old and new sizes. Some end partway through one of the host's blocks, and the
+// new table covers from part of the file to most of the old volume.
+fn each_growth() -> (Size, Size) {
+  old_size = each(41 << 10, 1025 << 10, 4 << 20)
+  (old_size, old_size + each(200 << 10, 1 << 20, 7 << 20))
+}
+
+test "a sparse volume keeps its files, whichever write or sync fails" {
+  set_time_limit(120s)
+  (old_size, new_size) = each_growth()
+  files = create_disk(old_size, each(600, 30_000))
+  grow_despite_failure(new_size, each(0..max_changes))
+  expect files_on_disk() == files
+}
+
+test "once the files can't be read, growth needs no more of the host's space to finish" {
+  (old_size, new_size) = each_growth()
+  files = create_disk(old_size, 30_000)
+  fail_during_growth(new_size, each(0..max_changes))
+  if image.read_header(io.open("disk")).growth?.stage is not some(:patching(_)) { return }
+
+  Disk.free_bytes = 0
+  grow_disk(new_size)
   expect files_on_disk() == files
 }
