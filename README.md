@@ -77,6 +77,7 @@ The claims about an image's contents suppose that nobody else changes it while i
   - Larger ones get a torn power cut at each write, and all but the largest get a failure too. They
     cover both plans, retired numbers, a table of several pages, and a journal and a run of moves
     that are larger than a buffer.
+  - Sparse images get a failure at each write and sync, and a host that fills up.
   - test/kill.sh kills the real program before and after it records some moves, and as it patches.
 - That the estimated cost is the number of bytes written, and that a plan is only refused when
   the added space is less than its journal might take. Each run also checks, before it switches the
@@ -87,4 +88,6 @@ The claims about an image's contents suppose that nobody else changes it while i
 - `create`, `list`, `extract`, and the refusal of damaged images.
 
 All of this takes the disk to honor a sync that succeeds, to keep the old bytes after one that fails,
-and a torn write to spoil only its own 512-byte sectors.
+and a torn write to spoil only its own 512-byte sectors. It also takes space that the host has set
+aside to be as safe as space that's been written. The simulated disk of the tests does all that, and
+no real failing disk has been tried.

@@ -89,7 +89,13 @@ fn prepare(file: io.File, header: Header, job: Job, checkpoint: Size) -> (Size, 
     written.layout == header.layout and written.catalog == header.catalog
   }
 
-  claim never uses files except [files.read, io.File.write_at, io.File.resize, io.File.sync]
+  claim never uses files except [
+    files.read,
+    io.File.write_at,
+    io.File.resize,
+    io.File.sync,
+    Disk.reserve,
+  ]
 
   // If the host can't make a file of this size, that shows before anything has changed. And an
   // image that an interrupted run left larger is cut first, or resuming would grow to fill it.
@@ -204,7 +210,12 @@ fn copy_run(file: io.File, plan: Plan, run: Run, edit buffer: [u8]) {
 
 fn write_journal(file: io.File, header: Header, plan: Plan) -> Journal {
   var writer = Writer(plan.spare_start())
-  each_patch(file, header, plan, (at, patch) => writer.add(file, at, patch))
+  each_patch(file, header, plan, (at, patch) => {
+    // There's no way back from patching, so its space is set aside while the old volume is whole.
+    image.reserve(file, at, patch.size)
+    writer.add(file, at, patch)
+  })
+
   writer.finish(file)
 }
 

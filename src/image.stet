@@ -45,6 +45,15 @@ pub fn read_into(file: io.File, at: Int, edit buffer: [u8]) {
   if file.read_at(at, edit buffer) < buffer.size { fail Damage.cut_short }
 }
 
+// Has the host set space aside for these bytes, in case they lie in a hole. A write to a hole can
+// fail for want of space, and if its sync fails, it stays lost even if it's written again.
+pub fn reserve(file: io.File, at: Size, size: Size) {
+  match Disk.reserve(file.handle, at, size) {
+    :done | :failed(:unsupported) => {}
+    :failed(reason) => fail file.error(reason)
+  }
+}
+
 pub fn read_header(file: io.File) -> Header {
   if header_at(file, primary_at) is some(primary) { return primary }
   header_at(file, backup_at) else fail Damage.no_header

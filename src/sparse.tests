@@ -73,3 +73,14 @@ test "once the files can't be read, growth needs no more of the host's space to 
   grow_disk(new_size)
   expect files_on_disk() == files
 }
+
+test "a host that can't set space aside doesn't stop growth, but one that's full does" {
+  files = create_disk(1 << 20, 30_000)
+  Disk.reserve.answer_next(:failed(:full))
+  expect grow_disk(2 << 20) fails io.Error { reason: :full, .. }
+  expect files_on_disk() == files
+
+  Disk.reserve.answer_next(:failed(:unsupported))
+  grow_disk(2 << 20)
+  expect files_on_disk() == files
+}
