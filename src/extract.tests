@@ -1,4 +1,5 @@
 import system { FakeDisk }
+import ./damage { Damage }
 import ./model { Recipe }
 
 with Fs, Disk, FileInfo, FileControl = FakeDisk.new()
@@ -61,4 +62,11 @@ test "a file that's there already is kept" {
   }
 
   expect io.read_text("out/0") == "mine"
+}
+
+test "a file that has been given the catalog's cluster isn't passed off as whole" {
+  // The file has cluster 2, and the catalog has 3.
+  var bytes = Recipe { clusters: 10, file_sizes: [20] }.image()
+  bytes[8192 + 2 * 512] = 3
+  expect extract_image(bytes) fails Damage.shared_clusters
 }
