@@ -2,6 +2,7 @@
 import server/scenarios {
   CommandResult, check_concurrent, read_file, read_file_bytes, run_command, write_file,
 }
+import ./model { LinkIndex, LinkTarget }
 
 const create_site = "create disk --size 64K --cluster-size 512 --from site"
 
@@ -137,6 +138,17 @@ test "an image that has lost its end is refused, and not padded with zeros" with
     }
 
     expect read_file_bytes("disk") == bytes[..10_000]
+  })
+}
+
+test "each command that reads a volume fails if list finds it damaged" (
+  stray: (LinkIndex, LinkTarget),
+) with scenarios {
+  with_tool(() => {
+    write_file("disk", model.with_stray_links([stray]))
+    listed = run_command("list disk")
+    result = run_command(each("extract disk out", "preview disk --size 1M", "grow disk --size 1M"))
+    expect (result.exit_code, result.stderr) == (listed.exit_code, listed.stderr)
   })
 }
 
