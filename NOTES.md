@@ -35,6 +35,8 @@
 - `list`, `preview` and `grow` fail on a volume with a broken chain, a lost cluster, or two chains that
   share a cluster. To keep memory small, files are compared by a 64-bit fingerprint, which never misses
   one stray link, and could miss several by a rare chance.
+- `extract` fails on those too, but first copies the files out, as far as the first broken chain. If it
+  fails, what it has written stays, and may be wrong or cut short.
 - Growth has the host set aside all the space that it needs before it switches the header, so a full
   host stops it while the files can still be read. On a host that can't do that, it goes ahead.
 - Moves are recorded every 16 MB. A resumed run copies the unrecorded ones again, and any whose copies

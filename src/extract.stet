@@ -6,6 +6,7 @@ import ./allocation { TableReader }
 import ./catalog
 import ./header { Header }
 import ./image
+import ./soundness
 
 // Never replaces a file. A Folder refuses any name that would lead out of it.
 pub fn extract_files(file: io.File, header: Header, destination: Path) {
@@ -28,4 +29,7 @@ pub fn extract_files(file: io.File, header: Header, destination: Path) {
   })
 
   folder.sync_tree()
+
+  // This comes last, so that files can still be rescued from a damaged volume.
+  soundness.verify(file, header)
 }

@@ -70,3 +70,11 @@ test "a file that has been given the catalog's cluster isn't passed off as whole
   bytes[8192 + 2 * 512] = 3
   expect extract_image(bytes) fails Damage.shared_clusters
 }
+
+test "files can be rescued from a volume that has a lost cluster" {
+  var bytes = Recipe { clusters: 10, file_sizes: [700] }.image()
+  contents = model.parse(bytes).files[0].contents
+  bytes[8192 + 9] = 1
+  expect extract_image(bytes) fails Damage.lost_clusters
+  expect io.read("out/0") == contents
+}
