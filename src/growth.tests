@@ -288,3 +288,10 @@ test "a smaller size that's chosen after an interruption is remembered too" {
   expect disk().size == growth.disk_size
   expect model.parse(disk()).files == model.parse(small_volume()).files
 }
+
+test "choosing the old size after an interruption gives the image its old size back" {
+  Fs.files["disk"] = small_volume()
+  cut_power_during_growth(12, 0)
+  expect grow_disk(small_volume().size) == 0
+  expect disk().size == small_volume().size
+}
