@@ -295,3 +295,24 @@ test "choosing the old size after an interruption gives the image its old size b
   expect grow_disk(small_volume().size) == 0
   expect disk().size == small_volume().size
 }
+
+test "any size that's chosen after an interruption is the one that the image keeps" {
+  set_time_limit(120s)
+  Fs.files["disk"] = small_volume()
+  cut_power_during_growth(each(0..max_changes), 0)
+  if image.read_header(io.open("disk")).growth?.stage is not some(:moving) { return }
+
+  // This run is interrupted too, unless it's done first.
+  size = small_volume().size + each(0, 511, 512, 400 << 10, 800 << 10)
+  Disk.power_loss_after = each(0..6)
+  _ = grow_disk(size) catch io.Error(_) {}
+  Disk.restart(each(0..3))
+
+  for again in [some(size), size, none] {
+    _ = grow_disk(again)
+    Disk.restart(0)
+    expect disk().size == size and image.read_header(io.open("disk")).growth is none
+  }
+
+  expect model.parse(disk()).files == model.parse(small_volume()).files
+}
