@@ -42,8 +42,9 @@
 - Moves are recorded every 16 MB. A resumed run copies the unrecorded ones again, and any whose copies
   were lost. The count that it prints is the whole growth's, with each cluster counted once.
 - An interrupted growth remembers its size, once its first header is written. Until the header is
-  switched, the files can be read, and another `--size` can be chosen, down to the old volume's.
-  After that, `list`, `extract` and any other size are refused until `grow` has finished.
+  switched, the files can be read, and another `--size` can be chosen, down to the old volume's. The
+  image then takes that size, and if it has no room for another cluster, the growth is called off.
+  After the switch, `list`, `extract` and any other size are refused until `grow` has finished.
 - If the image is made larger before the header is switched, resuming with no `--size` fills it.
 - Commands on one image take turns, apart from those that only read.
 - `create` and `extract` never replace a file. A volume holds the names and bytes of plain files and

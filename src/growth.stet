@@ -49,6 +49,12 @@ pub fn carry_out(
       image.write_header(file, Header { ..header, growth: none })
       0
     }
+    :call_off(disk_size) => {
+      // Once the header forgets the growth, the image can't be made smaller.
+      file.resize(disk_size)
+      image.write_header(file, Header { ..header, growth: none })
+      0
+    }
     :grow(job) => {
       (moved, journal) = prepare(file, header, job, checkpoint)
       finish(file, grown(header, job.chosen.plan), job.disk_size, moved, journal)

@@ -22,6 +22,9 @@ pub fn listing(record: Record) -> Text {
 pub fn forecast(layout: Layout, work: Work) -> Text {
   lines: List<Text> = match work {
     :nothing => ["plan:      none, since a disk of this size has no room for another cluster"]
+    :call_off(_) => [
+      "plan:      call off the interrupted growth, since this size has no room for another cluster",
+    ]
     :finish(growth, _) => [
       "plan:      finish the interrupted growth, which has moved {clusters(growth.moved)}",
     ]

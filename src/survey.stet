@@ -9,7 +9,11 @@ import ./plan { Plan, is_growth }
 import ./preview { Estimate, Preview }
 import ./soundness
 
-pub type Work = nothing | grow(Job) | finish(Growth, Journal)
+pub type Work =
+  | nothing
+  | grow(Job)
+  | finish(Growth, Journal)
+  | call_off(disk_size: Size)  // drop an interrupted growth, for a size that adds no cluster
 
 pub data Job { preview: Preview, chosen: Estimate, disk_size: Size, progress: Progress }
   where chosen.plan.target.end() <= disk_size
@@ -41,9 +45,12 @@ pub fn survey(file: io.File, header: Header, requested: Size?) -> Work {
   }
 
   // There's only nothing to do if no larger volume fits.
-  claim if succeeds and result is :nothing and requested is some(size) {
+  claim if succeeds and result is :nothing | :call_off(_) and requested is some(size) {
     every other: Layout { not is_growth(header.layout, other, size) }
   }
+
+  // Calling a growth off never cuts into the volume.
+  claim if succeeds and result is :call_off(size) { size >= header.layout.end() }
 
   claim every disk: List<u8> {
     if succeeds and reads_agree(disk) and result is :grow(job) {
@@ -64,7 +71,10 @@ pub fn survey(file: io.File, header: Header, requested: Size?) -> Work {
 
   disk_size = choose_size(header, file.size(), requested)
   preview = Preview.of_volume(file, header, disk_size)
-  if preview.is_disk_filled() { return :nothing }
+  if preview.is_disk_filled() {
+    return if header.growth is none { :nothing } else { :call_off(disk_size) }
+  }
+
   chosen = preview.choice() else fail Refusal.no_room_for_journal
   progress = if header.growth is some(growth) and growth.disk_size == disk_size {
     confirmed_progress(file, chosen.plan, growth.moved)
