@@ -316,3 +316,12 @@ test "any size that's chosen after an interruption is the one that the image kee
 
   expect model.parse(disk()).files == model.parse(small_volume()).files
 }
+
+test "an image that's trimmed to its journal's end gets its free space back" {
+  Fs.files["disk"] = small_volume()
+  cut_power_during_growth(each(0..max_changes), 0)
+  some(:patching(journal)) = image.read_header(io.open("disk")).growth?.stage else return
+  io.open_to_write("disk").resize(journal.start + journal.size)
+
+  expect grow_disk(none) == 3 and disk().size == grown_size
+}
