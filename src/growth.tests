@@ -1,4 +1,5 @@
 import system { FakeDisk }
+import ./damage { Damage }
 import ./model { Recipe }
 import ./plan { Strategy }
 import ./survey { Refusal, survey }
@@ -324,4 +325,26 @@ test "an image that's trimmed to its journal's end gets its free space back" {
   io.open_to_write("disk").resize(journal.start + journal.size)
 
   expect grow_disk(none) == 3 and disk().size == grown_size
+}
+
+test "wherever an image is cut between runs, growth either finishes or is refused beforehand" {
+  Fs.files["disk"] = small_volume()
+  cut_power_during_growth(each(0..max_changes), 0)
+  header = image.read_header(io.open("disk"))
+  needed = match header.growth?.stage {
+    some(:patching(journal)) => journal.start + journal.size
+    else => header.layout.end()
+  }
+
+  size = min(each(9000, needed - 1, needed, needed + 1, grown_size - 1), disk().size)
+  io.open_to_write("disk").resize(size)
+  if size < needed {
+    expect survey(io.open("disk"), header, grown_size) fails Damage.cut_short
+    return
+  }
+
+  _ = grow_disk()
+  Disk.restart(0)
+  expect disk().size == grown_size
+  expect model.parse(disk()).files == model.parse(small_volume()).files
 }
