@@ -46,6 +46,8 @@
   image then takes that size, and if it has no room for another cluster, the growth is called off.
   After the switch, `list`, `extract` and any other size are refused until `grow` has finished.
 - If the image is made larger before the header is switched, resuming with no `--size` fills it.
+- If it's cut short between runs, resuming restores its size. But `grow` refuses if the cut took part
+  of the old volume, or of the journal once the header is switched.
 - Commands on one image take turns, apart from those that only read.
 - `create` and `extract` never replace a file. A volume holds the names and bytes of plain files and
   folders, and no modes or times. `create` refuses links and devices.

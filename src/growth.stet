@@ -61,6 +61,8 @@ pub fn carry_out(
       moved
     }
     :finish(growth, journal) => {
+      // The image may have been trimmed since the last run.
+      file.resize(max(file.size(), growth.disk_size))
       finish(file, header, growth.disk_size, growth.moved, journal)
       growth.moved
     }

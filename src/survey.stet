@@ -1,6 +1,7 @@
 // Decides what `grow` has to do, without writing anything. `preview` prints the same decision.
 
 import io
+import ./damage { Damage }
 import ./header { Growth, Header, Journal }
 import ./image { reads_agree }
 import ./layout { Count, Layout }
@@ -63,6 +64,9 @@ pub fn survey(file: io.File, header: Header, requested: Size?) -> Work {
     if requested is some(size) and size != growth.disk_size {
       fail Refusal.unfinished(growth.disk_size)
     }
+
+    // All the clusters in use lie before the journal, so only free ones can be missing after it.
+    if file.size() - journal.size < journal.start { fail Damage.cut_short }
 
     return :finish(growth, journal)
   }
