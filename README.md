@@ -59,9 +59,11 @@ Of what's written, each step by itself:
   where its cluster ends up. A cluster is only passed over if none of that changes it.
 - A patch is encoded in the journal as FORMAT.md says. Replay makes all of a journal's patches in
   order, and only after a header that names it has been written. It can't overwrite a header or the
-  journal.
+  journal, and the journal is only forgotten once it has been replayed.
 - Moving the clusters and saving the journal never overwrite or cut off the old table or clusters.
-- A table entry reads back as it was stored, and changes no other. A header's fields read back too.
+  Nor does calling a growth off cut into them.
+- A table entry reads back as it was stored, and changes no other. A header decodes as it was encoded,
+  and is written to both of its places.
 - `preview` only reads and locks. The compiler checks this one.
 
 The claims about an image's contents suppose that nobody else changes it while it's being read.

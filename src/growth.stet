@@ -43,6 +43,16 @@ pub fn carry_out(
     }
   }
 
+  // A run that has nothing to move never cuts the image below the size that it's meant to have.
+  claim before io.File.resize(_, size) {
+    match work {
+      :nothing => false
+      :call_off(disk_size) => size == disk_size
+      :finish(growth, _) => size >= growth.disk_size
+      :grow(_) => true  // prepare has its own claim
+    }
+  }
+
   match work {
     :nothing => {
       // An earlier run may have been stopped before both copies of its last header were durable.
@@ -228,6 +238,13 @@ fn write_journal(file: io.File, header: Header, plan: Plan) -> Journal {
 }
 
 fn finish(file: io.File, header: Header, disk_size: Size, moved: Size, journal: Journal) {
+  // Its headers all describe the new volume, and the journal is only forgotten once it's replayed.
+  claim before image.write_header(_, written) {
+    written.layout == header.layout
+      and written.catalog == header.catalog
+      and (written.growth?.stage == :patching(journal) or replay(journal: journal) returned _)
+  }
+
   // A run that resumes writes this header again, since the one that it read may not be durable.
   growth = Growth { disk_size, moved, stage: :patching(journal) }
   image.write_header(file, Header { ..header, growth })

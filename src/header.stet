@@ -26,6 +26,8 @@ pub type Stage =
 pub data Journal { start: Size, size: Size, checksum: u32 }
 
 pub fn Header.encode(self, repair_bit: Bool = false) -> Sector {
+  claim Header.decode(result) == self
+
   var sector = @fields()
   sector[repair_bit_at] = u8(Int(repair_bit))
   sector.store_le32(checksum_at, checksum(sector))

@@ -70,6 +70,16 @@ pub fn read_settled_header(file: io.File) -> Header {
 // only written while the other is surely whole on the disk, so wherever a write is torn, readers
 // get the old header or the new.
 pub fn write_header(file: io.File, header: Header) {
+  // It writes this header and nothing else, and to both places.
+  claim before io.File.write_at(_, at, bytes) {
+    (at == primary_at or at == backup_at)
+      and (bytes == header.encode(false) or bytes == header.encode(true))
+  }
+
+  claim if succeeds {
+    io.File.write_at(at: primary_at) returned _ and io.File.write_at(at: backup_at) returned _
+  }
+
   file.sync()
 
   // A torn primary is repaired first. If that sync fails, it reads back as whole though it isn't.
