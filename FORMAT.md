@@ -46,6 +46,7 @@ Entries are packed lowest bit first. Their width follows from the count of clust
 
 ## The catalog
 The catalog is a chain with a record for each file and folder. An empty chain's first cluster is 1.
+No two records have the same name, and a folder's record comes before those of what's in it.
 
 | Offset | Bytes | Field |
 |-:|-:|-|

@@ -10,6 +10,15 @@
   the new table's end, so the table is as small as can be, but every link may change.
 - **What is "cheaper"?** Fewer bytes written to the disk. In a tie, the plan that gives more
   clusters wins, and then evacuating.
+- **Should growth settle for narrow entries when wider ones leave no room for the journal?** It
+  refuses. A full 32M volume of 512-byte clusters can grow to 32904K or 33200K, but not to 33100K.
+  Settling would gain a few hundred clusters there, and leave the rest of the disk unused.
+- **Should the journal have a second copy?** It has one. If that's damaged while an interrupted growth
+  waits to patch, no command can read the volume again.
+- **Should files have checksums?** They have none, so damage to their bytes or names goes unnoticed,
+  as does a swap of two links that leaves every chain the right length.
+- **Should an image that was preallocated stay so?** Growth erases the added space by cutting the image
+  and extending it, which leaves it sparse. So the disk has to be a file, and not a device.
 
 ## Rules that must always hold
 1. Every file keeps its name and its exact bytes.

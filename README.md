@@ -87,7 +87,9 @@ The claims about an image's contents suppose that nobody else changes it while i
 - That memory stays small. test/memory.stet holds it to 3 MB on a volume of 150,000 files that are
   wholly fragmented, and needs GNU time. test/largest.sh holds it to 8 MB at the format's limit,
   and is skipped on a host that can't make a sparse file of 3 TB.
-- `create`, `list`, `extract`, and the refusal of damaged images.
+- The size that an image is left with, when another is chosen or it's cut short between runs.
+- `create`, `list`, `extract`, and the refusal of damaged images. A small volume is tried with each of
+  its links leading to each of its clusters.
 
 All of this takes the disk to honor a sync that succeeds, to keep the old bytes after one that fails,
 and a torn write to spoil only its own 512-byte sectors. It also takes space that the host has set
