@@ -11,7 +11,7 @@
 - **What is "cheaper"?** Fewer bytes written to the disk. In a tie, the plan that gives more
   clusters wins, and then evacuating.
 - **Should growth settle for narrow entries when wider ones leave no room for the journal?** It
-  refuses. A full 32M volume of 512-byte clusters can grow to 32904K or 33200K, but not to 33100K.
+  refuses. A nearly full 32M volume of 512-byte clusters can grow to 32904K or 33200K, but not 33100K.
   Settling would gain a few hundred clusters there, and leave the rest of the disk unused.
 - **Should the journal have a second copy?** It has one. If that's damaged while an interrupted growth
   waits to patch, no command can read the volume again.
