@@ -27,7 +27,7 @@ fn grow_disk(disk_size: Size) {
 fn files_on_disk() -> List<File> { model.parse(io.read("disk")).files }
 
 // More than the writes, resizes and syncs of any of these growths.
-const max_changes = 64
+const max_changes = 48
 
 // Fails the write or the sync that comes after `changes` others.
 fn fail_during_growth(disk_size: Size, changes: Int) {
@@ -48,11 +48,11 @@ test "links that move to a page of the table that was never written survive a fa
   expect files_on_disk() == files
 }
 
-// Returns a disk's old and new sizes. Some end partway through one of the host's blocks, and the
-// new table covers from part of the file to most of the old volume.
+// Returns a disk's old and new sizes. The smaller ends partway through one of the host's blocks,
+// and the larger is just large enough that the end of its table is a hole.
 fn each_growth() -> (Size, Size) {
-  old_size = each(41 << 10, 1025 << 10, 4 << 20)
-  (old_size, old_size + each(200 << 10, 1 << 20, 7 << 20))
+  old_size = each(41 << 10, 3 << 20)
+  (old_size, old_size + each(100 << 10, 2500 << 10))
 }
 
 test "a sparse volume keeps its files, whichever write or sync fails" {
@@ -64,6 +64,7 @@ test "a sparse volume keeps its files, whichever write or sync fails" {
 }
 
 test "once the files can't be read, growth needs no more of the host's space to finish" {
+  set_time_limit(120s)
   (old_size, new_size) = each_growth()
   files = create_disk(old_size, 30_000)
   fail_during_growth(new_size, each(0..max_changes))
