@@ -26,26 +26,34 @@ fn grow_disk(disk_size: Size) {
 
 fn files_on_disk() -> List<File> { model.parse(io.read("disk")).files }
 
-// More than the writes, resizes and syncs of any of these growths.
-const max_changes = 48
+// Fails each write and sync of a growth in turn, on a new disk. After each, another run has to
+// finish it, and the files have to outlast a restart. The host may fill up once it's patching.
+fn fail_each_change(old_size: Size, new_size: Size, file_size: Size, does_host_fill: Bool = false) {
+  var changes = 0
+  loop {
+    with Fs, Disk, FileInfo, FileControl = FakeDisk.new() {
+      files = create_disk(old_size, file_size)
+      Fs.failing_changes = [changes]
+      grow_disk(new_size) catch io.Error(_) {}
+      if not Fs.failing_changes.is_empty() {
+        expect changes > 15  // its three headers alone take that many
+        return
+      }
 
-// Fails the write or the sync that comes after `changes` others.
-fn fail_during_growth(disk_size: Size, changes: Int) {
-  Fs.failing_changes = [changes]
-  grow_disk(disk_size) catch io.Error(_) { expect changes < max_changes - 1 }
-  Fs.failing_changes = []
-}
+      stage = image.read_header(io.open("disk")).growth?.stage
+      if does_host_fill and stage is some(:patching(_)) { Disk.free_bytes = 0 }
+      grow_disk(new_size)
+      Disk.restart(0)
+      expect files_on_disk() == files
+    }
 
-fn grow_despite_failure(disk_size: Size, changes: Int) {
-  fail_during_growth(disk_size, changes)
-  grow_disk(disk_size)
-  Disk.restart(0)
+    changes += 1
+  }
 }
 
 test "links that move to a page of the table that was never written survive a failed sync" {
-  files = create_disk(4 << 20, 30_000)
-  grow_despite_failure(5 << 20, each(0..max_changes))
-  expect files_on_disk() == files
+  set_time_limit(120s)
+  fail_each_change(4 << 20, 5 << 20, 30_000)
 }
 
 // Returns a disk's old and new sizes. The smaller ends partway through one of the host's blocks,
@@ -58,21 +66,13 @@ fn each_growth() -> (Size, Size) {
 test "a sparse volume keeps its files, whichever write or sync fails" {
   set_time_limit(120s)
   (old_size, new_size) = each_growth()
-  files = create_disk(old_size, each(600, 30_000))
-  grow_despite_failure(new_size, each(0..max_changes))
-  expect files_on_disk() == files
+  fail_each_change(old_size, new_size, each(600, 30_000))
 }
 
 test "once the files can't be read, growth needs no more of the host's space to finish" {
   set_time_limit(120s)
   (old_size, new_size) = each_growth()
-  files = create_disk(old_size, 30_000)
-  fail_during_growth(new_size, each(0..max_changes))
-  if image.read_header(io.open("disk")).growth?.stage is not some(:patching(_)) { return }
-
-  Disk.free_bytes = 0
-  grow_disk(new_size)
-  expect files_on_disk() == files
+  fail_each_change(old_size, new_size, 30_000, does_host_fill: true)
 }
 
 test "a host that can't set space aside doesn't stop growth, but one that's full does" {
