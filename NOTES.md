@@ -1,24 +1,11 @@
 # Notes
 
 ## Open questions
-- **Which format is the volume in?** SPEC.md names none, so it's the program's own (FORMAT.md). It
-  isn't Microsoft's FAT, where the cluster after the table is always number 2, so that the front
-  could never be evacuated without renumbering the rest.
-- **What are the two plans?** Both move just the clusters in use that the table grows over.
-  *Evacuating* retires the front clusters' numbers, so every other cluster keeps its own, but the
-  table carries a dead entry for each retired number. *Renumbering* numbers the clusters afresh from
-  the new table's end, so the table is as small as can be, but every link may change.
-- **What is "cheaper"?** Fewer bytes written to the disk. In a tie, the plan that gives more
-  clusters wins, and then evacuating.
-- **Should growth settle for narrow entries when wider ones leave no room for the journal?** It
-  refuses. A nearly full 32M volume of 512-byte clusters can grow to 32904K or 33200K, but not 33100K.
-  Settling would gain a few hundred clusters there, and leave the rest of the disk unused.
-- **Should the journal have a second copy?** It has one. If that's damaged while an interrupted growth
-  waits to patch, no command can read the volume again.
-- **Should files have checksums?** They have none, so damage to their bytes or names goes unnoticed,
-  as does a swap of two links that leaves every chain the right length.
-- **Should an image that was preallocated stay so?** Growth erases the added space by cutting the image
-  and extending it, which leaves it sparse. So the disk has to be a file, and not a device.
+- **May SOURCE itself be a link?** A link to a folder is followed, as `create --from` follows it. Any
+  other is refused, as `create` refuses every link that would become a name in the volume.
+- **Should `--as` refuse a part that's too long for the host?** It doesn't, since `create` only limits
+  the whole path. But most hosts allow 255 bytes, and `extract` stops at a name that it can't write,
+  until that's removed.
 
 ## Rules that must always hold
 1. Every file keeps its name and its exact bytes.
@@ -28,8 +15,16 @@
 5. Only data that the larger table displaces is moved.
 6. The cheaper plan is the one that's carried out.
 7. Growing needs only a few buffers, however large the volume is.
+8. A `put` or `remove` happens wholly or not at all, wherever it's interrupted. No command shows part
+   of one, and the next `put`, `remove` or `grow` finishes or undoes it without its source.
+9. Every file that it doesn't name keeps its name and exact bytes, and every file put has its
+   source's bytes.
+10. It loses no space, never changes the image's size, and keeps nothing outside the image.
+11. Its memory may grow with the number of names put, but not with the volume or a file's size.
+12. Growth keeps rules 1 to 7 on a volume that has been changed.
 
 ## Other rules
+- If both plans write as many bytes, the one that gives more clusters wins, and then evacuating.
 - Everything in the image past the volume's end is free space, which growth erases.
 - `--size` can't shrink an image. If it has no room for another cluster, `grow` succeeds, and leaves
   the volume and the image's size as they are.
@@ -41,9 +36,9 @@
 - A plan isn't possible unless its journal fits in the clusters that it adds. The journal is at most
   about the size of the entries and the catalog. If neither plan's fits, `grow` refuses, since nothing
   is kept outside the image.
-- `list`, `preview` and `grow` fail on a volume with a broken chain, a lost cluster, or two chains that
-  share a cluster. To keep memory small, files are compared by a 64-bit fingerprint, which never misses
-  one stray link, and could miss several by a rare chance.
+- `list`, `preview`, `grow`, `put` and `remove` fail on a volume with a broken chain, a lost cluster,
+  or two chains that share a cluster. To keep memory small, files are compared by a 64-bit fingerprint,
+  which never misses one stray link, and could miss several by a rare chance.
 - `extract` fails on those too, but first copies the files out, as far as the first broken chain. If it
   fails, what it has written stays, and may be wrong or cut short.
 - Growth has the host set aside all the space that it needs before it switches the header, so a full
@@ -60,4 +55,14 @@
 - Commands on one image take turns, apart from those that only read.
 - `create` and `extract` never replace a file. A volume holds the names and bytes of plain files and
   folders, and no modes or times. `create` refuses links and devices.
+- `put` needs free clusters for every file that it copies and for a whole new catalog, even if it
+  changes nothing. With fewer, it says how many it lacks, and names a `--size` that's enough, unless
+  the format has none. `remove` needs no free cluster.
+- `put` fails, and leaves the files as they were, if a source file changes while it's being copied.
+- `put` has the host set aside the space for its clusters and their entries before it writes any.
+- `remove` keeps the other names in their order. Neither command erases the bytes that it frees.
+- `put` and `remove` refuse while a growth is unfinished, even one that's still moving.
+- A `put` or `remove` that's interrupted before its first step is recorded (FORMAT.md) has changed
+  nothing. After that, `list`, `extract` and `preview` refuse until it's finished. The next `put`,
+  `remove` or `grow` finishes it even if that command is then refused, unless the image has been cut short.
 - Sizes such as 64M are in powers of 1,024.

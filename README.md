@@ -37,6 +37,16 @@ and replays the journal. Start reading at src/plan.stet and src/growth.stet.
 A 2 GB volume of 200,000 files in 512-byte clusters grew to 4 GB in 0.3 s, and on to 200 GB in 4 s.
 Growing took about 1.2 MB of memory at every size, up to the format's limit of 4 billion clusters.
 
+## Limits
+- `grow` refuses a size whose added space has no room for its journal, even if a smaller one works. A
+  nearly full 32M volume of 512-byte clusters can grow to 32904K or 33200K, but not 33100K.
+- The journal has one copy. If that's damaged while an interrupted command waits to replay it, no
+  command can read the volume again.
+- Files have no checksums, so damage to their bytes or names goes unnoticed, as does a swap of two
+  links that leaves every chain the right length.
+- Growth leaves an image sparse, even one that was preallocated, since it erases the added space by
+  cutting the image and extending it. So the disk has to be a file, and not a device.
+
 ## What's proved
 Of a plan:
 - Entries widen exactly when the new cluster count is too large for the old width.
