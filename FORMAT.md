@@ -17,13 +17,14 @@ It takes 512 bytes. The backup is read only if the first copy isn't valid.
 | 20 | 4 | How many clusters there are |
 | 24 | 4 | The catalog's first cluster |
 | 28 | 8 | The catalog's size in bytes |
-| 36 | 4 | The stage of an unfinished growth: 1 for moving, or 2 for patching. If it's 0, so are the next five fields |
+| 36 | 4 | What's unfinished: 1 for a growth that's moving, 2 for one that's patching, 3 for an update, or else 0. Fields that don't apply are 0 |
 | 40 | 8 | The size of the disk that it's growing to fill |
 | 48 | 8 | How many clusters it has moved |
-| 56 | 8 | When patching, the journal's offset |
-| 64 | 8 | When patching, the journal's size |
-| 72 | 4 | When patching, the journal's CRC-32 |
+| 56 | 8 | When patching or updating, the journal's offset |
+| 64 | 8 | When patching or updating, the journal's size |
+| 72 | 4 | When patching or updating, the journal's CRC-32 |
 | 76 | 1 | The repair bit, 0 or 1 |
+| 80 | 60 | When updating, the cursor |
 | 508 | 4 | The CRC-32 of the bytes before it |
 
 The copies are written one at a time, with a sync after each. The backup goes first, and takes the
@@ -67,3 +68,35 @@ The journal lies in free clusters, and is a series of patches:
 | 8 | 4 | How many bytes to write, which is at most 262,144 |
 | 12 | 4 | How many of them follow. The rest are zeros |
 | 16 | | Those bytes |
+
+## Updates
+An update is a `put` or a `remove`. It changes the table and the catalog in steps, each of which
+rewrites up to six sectors of 512 bytes. A step's journal lies in the 3,584 bytes after one copy of the
+header, and the next step's after the other, so no free cluster is needed. The journal is written,
+then a header that names it, and then it's replayed.
+
+The first such header commits the update. From then on, the header has the catalog that the update
+will leave, and the volume can't be read until it's finished. The cursor says where to go on once the
+journal has been replayed:
+
+| Offset | Bytes | Field |
+|-:|-:|-|
+| 80 | 4 | The phase |
+| 84 | 4 + 8 | The old catalog's first cluster, and its size |
+| 96 | 4 + 8 | The next cluster of the chain that's being linked or freed, and how many bytes are left |
+| 108 | 4 + 8 | How far the phase has read in its catalog: a cluster, and an offset from the catalog's start |
+| 120 | 4 + 8 | Another such place |
+| 132 | 8 | How many bytes are left of the record that's being moved |
+
+Before its first step, a `put` writes the new catalog, and then its files in the catalog's order, into
+the lowest free clusters. It goes through phases 0, 1, 2 and 5, and a `remove` through 3, 4 and 5.
+
+| Phase | What it does | The other place |
+|-:|-|-|
+| 0 | Links each of the new catalog's clusters to the next free one | |
+| 1 | Does the same for each file in the new catalog whose first cluster is free | |
+| 2 | Frees each file in the old catalog whose first cluster differs in the new | The same record in the new catalog |
+| 3 | Frees what's removed, and marks its records with a first cluster of 0 | The record that was named |
+| 4 | Moves the other records down over those, and ends the catalog's chain | Where they're moved to |
+| 5 | Frees the old catalog's clusters, apart from any that the new one has | |
+| 6 | Nothing is left to do | |

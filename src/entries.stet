@@ -14,6 +14,8 @@ pub type Entry = Int where 0 <= it < 1 << 32
 // The clusters that hold `size` bytes. If that's none, `first` is `end_of_chain`.
 pub data Chain { first: Entry, size: Size }
 
+pub const no_chain = Chain { first: end_of_chain, size: 0 }
+
 // The number of bits in an entry.
 pub type Width = Int where it is 8 | 12 | 16 | 32
 

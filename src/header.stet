@@ -3,7 +3,7 @@
 must not panic
 
 import crc
-import ./entries { Chain }
+import ./entries { Chain, Entry, end_of_chain, no_chain }
 import ./layout { ClusterSize, Count, Layout, is_possible }
 
 pub const sector_size = 512
@@ -13,7 +13,8 @@ const magic = "CHAINVOL"
 const repair_bit_at = 76
 const checksum_at = sector_size - 4
 
-pub data Header { layout: Layout, catalog: Chain, growth: Growth? = none }
+pub data Header { layout: Layout, catalog: Chain, growth: Growth? = none, update: Update? = none }
+  where growth is none or update is none
 
 // A growth that has begun and not finished.
 pub data Growth { disk_size: Size, moved: Size, stage: Stage }
@@ -24,6 +25,32 @@ pub type Stage =
 
 // Where a finished journal lies.
 pub data Journal { start: Size, size: Size, checksum: u32 }
+
+// A put or a remove that has begun and not finished. The header has the catalog that it will leave.
+// The journal holds its latest step, and the cursor says where the next one starts.
+pub data Update { cursor: Cursor, journal: Journal }
+
+// FORMAT.md says what each phase does, and what its two places are.
+pub type Phase =
+  | link_catalog
+  | link_files
+  | free_replaced
+  | free_removed
+  | close_gaps
+  | free_catalog
+  | done
+
+pub data Cursor {
+  phase: Phase,
+  old_catalog: Chain,
+  chain: Chain = no_chain,  // the rest of the chain that's being linked or freed
+  next: Place = Place {},   // how far the phase has read in its catalog
+  other: Place = Place {},
+  copying: Size = 0,  // how many bytes are left of the record that's being moved
+}
+
+// An offset in a catalog, and the cluster that holds it.
+pub data Place { cluster: Entry = end_of_chain, offset: Size = 0 }
 
 pub fn Header.encode(self, repair_bit: Bool = false) -> Sector {
   claim Header.decode(result) == self
@@ -61,6 +88,12 @@ fn Header.fields(self) -> Sector {
   sector.store_le32(20, u32(@layout.cluster_count))
   sector.store_le32(24, u32(@catalog.first))
   sector.store_le64(28, u64(@catalog.size))
+  if @update is some(update) {
+    sector.store_le32(36, 3)
+    store_journal(edit sector, update.journal)
+    store_cursor(edit sector, update.cursor)
+  }
+
   growth = @growth else return sector
 
   sector.store_le64(40, u64(growth.disk_size))
@@ -69,13 +102,30 @@ fn Header.fields(self) -> Sector {
     :moving => sector.store_le32(36, 1)
     :patching(journal) => {
       sector.store_le32(36, 2)
-      sector.store_le64(56, u64(journal.start))
-      sector.store_le64(64, u64(journal.size))
-      sector.store_le32(72, journal.checksum)
+      store_journal(edit sector, journal)
     }
   }
 
   sector
+}
+
+fn store_journal(edit sector: Sector, journal: Journal) {
+  sector.store_le64(56, u64(journal.start))
+  sector.store_le64(64, u64(journal.size))
+  sector.store_le32(72, journal.checksum)
+}
+
+fn store_cursor(edit sector: Sector, cursor: Cursor) {
+  sector.store_le32(80, u32(Int(cursor.phase)))
+  sector.store_le32(84, u32(cursor.old_catalog.first))
+  sector.store_le64(88, u64(cursor.old_catalog.size))
+  sector.store_le32(96, u32(cursor.chain.first))
+  sector.store_le64(100, u64(cursor.chain.size))
+  sector.store_le32(108, u32(cursor.next.cluster))
+  sector.store_le64(112, u64(cursor.next.offset))
+  sector.store_le32(120, u32(cursor.other.cluster))
+  sector.store_le64(124, u64(cursor.other.offset))
+  sector.store_le64(132, u64(cursor.copying))
 }
 
 fn from_fields(sector: Sector) -> Header? {
@@ -93,16 +143,35 @@ fn from_fields(sector: Sector) -> Header? {
   stage: Stage = match sector.load_le32(36) {
     0 => return header
     1 => :moving
-    2 => :patching(Journal {
-      start: try size_at(sector, 56),
-      size: try size_at(sector, 64),
-      checksum: sector.load_le32(72),
-    })
+    2 => :patching(try journal_in(sector))
+    3 => {
+      update = Update { cursor: try cursor_in(sector), journal: try journal_in(sector) }
+      return Header { ..header, update }
+    }
     else => return none
   }
 
   growth = Growth { disk_size: try size_at(sector, 40), moved: try size_at(sector, 48), stage }
   Header { ..header, growth }
+}
+
+fn journal_in(sector: Sector) -> Journal? {
+  Journal {
+    start: try size_at(sector, 56),
+    size: try size_at(sector, 64),
+    checksum: sector.load_le32(72),
+  }
+}
+
+fn cursor_in(sector: Sector) -> Cursor? {
+  Cursor {
+    phase: try Phase.all.get(sector.load_le32(80)),
+    old_catalog: Chain { first: sector.load_le32(84), size: try size_at(sector, 88) },
+    chain: Chain { first: sector.load_le32(96), size: try size_at(sector, 100) },
+    next: Place { cluster: sector.load_le32(108), offset: try size_at(sector, 112) },
+    other: Place { cluster: sector.load_le32(120), offset: try size_at(sector, 124) },
+    copying: try size_at(sector, 132),
+  }
 }
 
 fn size_at(sector: Sector, at: u8) -> Size? { Size.of(sector.load_le64(at)) }

@@ -63,6 +63,7 @@ pub fn read_header(file: io.File) -> Header {
 pub fn read_settled_header(file: io.File) -> Header {
   header = read_header(file)
   if header.growth?.stage is some(:patching(_)) { fail Damage.half_patched }
+  if header.update is not none { fail Damage.half_updated }
   header
 }
 

@@ -1,4 +1,5 @@
 // These tests run the real main on a simulated machine.
+import crc
 import server/scenarios {
   CommandResult, check_concurrent, read_file, read_file_bytes, run_command, write_file,
 }
@@ -149,6 +150,18 @@ test "each command that reads a volume fails if list finds it damaged" (
     listed = run_command("list disk")
     result = run_command(each("extract disk out", "preview disk --size 1M", "grow disk --size 1M"))
     expect (result.exit_code, result.stderr) == (listed.exit_code, listed.stderr)
+  })
+}
+
+test "a volume can't be read while an update is unfinished" with scenarios {
+  with_tool(() => {
+    _ = run_command(create_site)
+    var bytes = read_file_bytes("disk") else panic("the volume was created")
+    bytes[36] = 3
+    bytes.store_le32(508, crc.crc32(0, bytes[..508]))
+    write_file("disk", bytes)
+    expect run_command(each("list disk", "extract disk out", "preview disk --size 1M"))
+      == refusal("a change was interrupted, so run put, remove or grow to finish it")
   })
 }
 

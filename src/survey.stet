@@ -60,6 +60,7 @@ pub fn survey(file: io.File, header: Header, requested: Size?) -> Work {
     }
   }
 
+  if header.update is not none { fail Damage.half_updated }
   if header.growth is some(growth) and growth.stage is :patching(journal) {
     if requested is some(size) and size != growth.disk_size {
       fail Refusal.unfinished(growth.disk_size)
