@@ -8,6 +8,10 @@ import ./layout { table_start }
 const primary_at = 0
 const backup_at = 4096
 
+// Where the space after each copy of the header begins. An update keeps its journals there.
+pub const gaps: [Size; 2] = [primary_at + sector_size, backup_at + sector_size]
+pub const gap_size = backup_at - sector_size
+
 // The most that's read or written at once. It's a whole number of clusters of any size.
 pub const buffer_size = 256 * 1024
 

@@ -1,15 +1,16 @@
-// A list of patches to the volume, which is saved in its spare clusters before any of them is made.
-// Replaying it reads nothing that it changes, so a replay that's interrupted can just start again.
+// A list of patches to the volume, which is saved before any of them is made: in its spare clusters
+// for a growth, or beside a header for an update. Replaying it reads nothing that it changes, so a
+// replay that's interrupted can just start again.
 
 import crc
 import io
 import ./damage { Damage }
 import ./entries { byte_at, quad_at }
 import ./header { Journal }
-import ./image { buffer_size, reads_agree }
+import ./image { buffer_size, gap_size, gaps, reads_agree }
 import ./layout { table_start }
 
-const head_size = 16
+pub const head_size = 16
 
 // Whether the journal in `bytes` has this patch at `start`, as FORMAT.md lays it out.
 spec fn has_patch(bytes: [u8], start: Int, at: Int, patch: [u8]) -> Bool {
@@ -91,7 +92,7 @@ fn Writer.flush(edit self, file: io.File) {
 pub fn replay(file: io.File, journal: Journal) {
   // Whatever the journal holds, it can't overwrite a header or itself.
   claim before io.File.write_at(_, at, bytes) {
-    table_start <= at and at + bytes.size <= journal.start
+    table_start <= at and (at + bytes.size <= journal.start or journal.start + journal.size <= at)
   }
 
   // It makes the journal's patches, in order, and all of them.
@@ -112,6 +113,10 @@ pub fn replay(file: io.File, journal: Journal) {
   var buffer = image.new_buffer()
   if checksum_of(file, journal, edit buffer) != journal.checksum { fail Damage.bad_journal }
 
+  // A growth's patches lie before its journal. An update's lie after, and within the image.
+  is_in_gap = gaps.has(journal.start) and journal.size <= gap_size
+  end = if is_in_gap { file.size() } else { journal.start }
+
   var head = [u8(0); head_size], next = journal.start
   while next < journal.start + journal.size {
     invariant every disk: List<u8> {
@@ -123,7 +128,7 @@ pub fn replay(file: io.File, journal: Journal) {
     image.read_into(file, next, edit head)
     at = Size.of(head.load_le64(0)) else fail Damage.bad_journal
     (size, stored) = (Int(head.load_le32(8)), Int(head.load_le32(12)))
-    if not (stored <= size <= buffer.size and table_start <= at <= journal.start - size) {
+    if not (stored <= size <= buffer.size and table_start <= at <= end - size) {
       fail Damage.bad_journal
     }
 

@@ -59,3 +59,10 @@ test "a patch to the header or the journal is refused" {
   writer.add(file, each(table_start - 1, start - 4), "patch")
   expect replay(file, writer.finish(file)) fails Damage.bad_journal
 }
+
+test "a journal beside a header can patch neither a header nor past the image's end" {
+  file = open_blank()
+  var writer = Writer(each(gaps))
+  writer.add(file, each(0, 4096, table_start - 1, start - 4), "patch")
+  expect replay(file, writer.finish(file)) fails Damage.bad_journal
+}
