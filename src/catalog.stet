@@ -18,6 +18,11 @@ pub type Name = List<u8> where 1 <= it.size <= max_name_size
 
 pub data Record { name: Name, kind: Kind, contents: Chain }
 
+// Whether `name` is `top`, or lies in the folder `top`.
+pub fn is_at_or_below(name: [u8], top: [u8]) -> Bool {
+  name.starts_with(top) and (name.size == top.size or name[top.size] == '/')
+}
+
 pub fn record_size(name_size: Size) -> Size { cell_size + name_size.round_up(cell_size) }
 
 pub fn Record.encode(self) -> List<u8> {

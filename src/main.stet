@@ -3,12 +3,14 @@
 import cli
 import io
 import settings
+import system
 import ./catalog
 import ./create { create_volume }
 import ./extract { extract_files }
 import ./growth
 import ./image
 import ./layout { ClusterSize }
+import ./remove { remove_name }
 import ./report
 import ./soundness
 import ./survey { survey }
@@ -20,6 +22,11 @@ type Command =
   | create(image: cli.File, CreateOptions)      // make a new volume
   | list(image: cli.File)                       // list a volume's files, and check it
   | extract(image: cli.File, folder: cli.File)  // copy its files out into a folder
+  | remove(image: cli.File, name: VolumePath)   // remove a file, or a folder with all that's in it
+
+type VolumePath = Text
+  where it.split('/').all(part => part is not "" | "." | ".."),
+    "must be a path from the volume's top, such as img/logo.png, with no empty, . or .. part"
 
 data GrowOptions {
   size: ByteCount?,  // the disk's new size, if the image isn't that large already
@@ -83,6 +90,11 @@ fn extract(path: Path, folder: Path) {
   extract_files(file, image.read_settled_header(file), folder)
 }
 
+fn remove(path: Path, name: VolumePath) {
+  file = image.open_to_write(path)
+  Console.print(report.summary(remove_name(file, system.raw_name_bytes(name))))
+}
+
 fn run(command: Command) {
   match command {
     :grow(file, options) => grow(file.path(), options.size?.bytes)
@@ -92,6 +104,7 @@ fn run(command: Command) {
     }
     :list(file) => list(file.path())
     :extract(file, folder) => extract(file.path(), folder.path())
+    :remove(file, name) => remove(file.path(), name)
   }
 }
 

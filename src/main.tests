@@ -148,7 +148,9 @@ test "each command that reads a volume fails if list finds it damaged" (
   with_tool(() => {
     write_file("disk", model.with_stray_links([stray]))
     listed = run_command("list disk")
-    result = run_command(each("extract disk out", "preview disk --size 1M", "grow disk --size 1M"))
+    result = run_command(
+      each("extract disk out", "preview disk --size 1M", "grow disk --size 1M", "remove disk 0")
+    )
     expect (result.exit_code, result.stderr) == (listed.exit_code, listed.stderr)
   })
 }
@@ -236,5 +238,33 @@ test "wrong arguments exit with 2" with scenarios {
     }
 
     expect run_command("--help").stdout.contains("usage")
+  })
+}
+
+fn changed(files: Str, free: Str) -> CommandResult {
+  CommandResult { stdout: "files:     {files}\nfree:      {free}\n" }
+}
+
+test "remove counts files but not folders, and refuses a name that isn't there" with scenarios {
+  with_tool(() => {
+    _ = run_command("create disk --size 1M --cluster-size 512 --from site")
+    expect run_command("remove disk img")
+      == changed("0 added, 0 replaced, 1 removed", "2,024 clusters")
+    expect run_command("remove disk img") == refusal("\"img\" isn't in the volume")
+    expect run_command("list disk").stdout
+      .ends_with("empty\n          15  index.html\n2 clusters in use\n")
+  })
+}
+
+test "a name with an empty, . or .. part is a wrong argument" with scenarios {
+  with_tool(() => {
+    _ = run_command(create_site)
+    for name in [
+      "''", "/img", "img/", "img//bun.svg", ".", "./img", "img/.", "..", "img/../empty",
+    ] {
+      expect run_command("remove disk {name}").exit_code == 2
+    }
+
+    expect_site_intact()
   })
 }

@@ -5,6 +5,10 @@ import random
 
 pub data File { name: Text, contents: List<u8> = [], is_folder: Bool = false }
 
+pub fn after_remove(files: [File], name: Str) -> List<File> {
+  files.filter(file => not "{file.name}/".starts_with("{name}/"))
+}
+
 // What to build. The files take what's left once the catalog has its clusters, so late ones may be
 // cut short. Free clusters are full of junk.
 pub data Recipe {

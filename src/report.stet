@@ -6,6 +6,7 @@ import ./catalog { Record }
 import ./layout { Layout }
 import ./preview { Option }
 import ./survey { Work }
+import ./update { Summary }
 
 pub fn clusters(count: Int) -> Text { count.with_noun("cluster", "clusters") }
 
@@ -17,6 +18,11 @@ pub fn describe(layout: Layout) -> Text {
 pub fn listing(record: Record) -> Text {
   size = if record.kind is :folder { "folder" } else { "{record.contents.size}" }
   "{size.pad_start(12)}  {printf.replace_control_chars(system.decode_file_name(record.name))}"
+}
+
+pub fn summary(done: Summary) -> Text {
+  "files:     {done.added.with_commas()} added, {done.replaced.with_commas()} replaced, "
+    + "{done.removed.with_commas()} removed\nfree:      {clusters(done.free)}"
 }
 
 pub fn forecast(layout: Layout, work: Work) -> Text {

@@ -1,0 +1,54 @@
+// Removes a file, or a folder with all that's in it.
+
+import io
+import system
+import ./catalog { is_at_or_below, record_size }
+import ./entries { Chain, no_chain }
+import ./header { Cursor, Header }
+import ./places { CatalogReader, start_of }
+import ./update { Summary }
+
+pub type Refusal = missing(Text)
+
+pub Refusal is Shown {
+  fn text(self) -> LogLine {
+    match self {
+      :missing(name) => "{name} isn't in the volume"
+    }
+  }
+}
+
+pub fn remove_name(file: io.File, name: [u8]) -> Summary {
+  (header, _) = update.ready_volume(file)
+  var named_at: Size? = none
+  var offset = 0, kept = 0, removed = 0
+  catalog.each_record(file, header, record => {
+    if record.name == name { named_at = offset }
+    size = record_size(record.name.size)
+    offset += size
+    if not is_at_or_below(record.name, name) {
+      kept += size
+    } else if record.kind is :file {
+      removed += 1
+    }
+  })
+
+  at = named_at else fail Refusal.missing(system.decode_file_name(name))
+  var records = CatalogReader(file, header.layout)
+  next = start_of(header.catalog)
+  start = Cursor {
+    phase: :free_removed,
+    old_catalog: header.catalog,
+    next,
+    other: records.skip(next, at),
+  }
+
+  finished = Header {
+    ..header,
+    catalog: if kept == 0 { no_chain } else { Chain { ..header.catalog, size: kept } },
+  }
+
+  update.begin(file, header)
+  update.carry_out(file, finished, start)
+  Summary { removed, free: update.count_free(file, finished) }
+}

@@ -1,0 +1,124 @@
+// Works out an update's next step from its cursor and the image alone. FORMAT.md lists the phases.
+//
+// A step reads the image as it was before the step. That's safe because no phase reads what it has
+// itself changed, and a step never spans two phases.
+
+import io
+import ./allocation { TableReader }
+import ./catalog { Name, cell_size, is_at_or_below }
+import ./damage { Damage }
+import ./draft { Draft, Full }
+import ./entries { Chain, Entry, end_of_chain, free }
+import ./header { Cursor, Header }
+import ./places { CatalogReader, cell_offset, checked, start_of }
+
+// What a removed record has in place of its first cluster. No other record has that.
+const removed_mark = 0
+
+type Step { header: Header, links: TableReader, records: CatalogReader, draft: Draft }
+
+// Returns the step's changes, and where the step after it starts.
+pub fn next_step(file: io.File, header: Header, start: Cursor) -> (Draft, Cursor) {
+  claim never uses files except [files.read]
+
+  var step = Step {
+    header,
+    links: TableReader(file, header.layout),
+    records: CatalogReader(file, header.layout),
+    draft: Draft(file),
+  }
+
+  named: Name? = if start.phase is :free_removed {
+    step.records.record(start.other).0.name
+  } else {
+    none
+  }
+
+  var cursor = start
+  while cursor.phase == start.phase {
+    cursor = step.advance(cursor, named) catch Full(_) { break }
+  }
+
+  (take step.draft, cursor)
+}
+
+// Makes at most one edit, so that there's none to take back if the draft is full.
+fn Step.advance(edit self, cursor: Cursor, named: Name?) -> Cursor {
+  if cursor.chain.size > 0 { return Cursor { ..cursor, chain: @free_first(cursor.chain) } }
+
+  match cursor.phase {
+    :link_catalog | :link_files | :free_replaced => panic("only a put has these phases")
+    :free_removed => @find_removed(cursor, named else panic("this phase has read its name"))
+    :close_gaps => @close_gaps(cursor)
+    :free_catalog | :done => Cursor { ..cursor, phase: :done }
+  }
+}
+
+// Returns the rest of the chain.
+fn Step.free_first(edit self, chain: Chain) -> Chain {
+  next = @links.entry(checked(@header.layout, chain.first))
+  @relink_first(chain, entry: free, next: next)
+}
+
+// Gives a chain's first cluster this entry, and returns the rest, which starts at `next`.
+fn Step.relink_first(edit self, chain: Chain, entry: Entry, next: Entry) -> Chain {
+  layout = @header.layout
+  @draft.set_entry(layout, checked(layout, chain.first), entry)
+  Chain { first: next, size: max(chain.size - layout.cluster_size, 0) }
+}
+
+fn Step.find_removed(edit self, cursor: Cursor, named: Name) -> Cursor {
+  if cursor.next.offset == cursor.old_catalog.size {
+    start = start_of(cursor.old_catalog)
+    return Cursor { ..cursor, phase: :close_gaps, next: start, other: start }
+  }
+
+  (record, next) = @records.record(cursor.next)
+  if not is_at_or_below(record.name, named) { return Cursor { ..cursor, next } }
+
+  @draft.write(cell_offset(@header.layout, cursor.next), u32(removed_mark).le_bytes())
+  Cursor { ..cursor, next, chain: record.contents }
+}
+
+fn Step.close_gaps(edit self, cursor: Cursor) -> Cursor {
+  if cursor.copying > 0 { return @move_cell(cursor) }
+  if cursor.other.offset == @header.catalog.size { return @end_catalog(cursor) }
+
+  (head, next) = @records.head(cursor.next)
+  if head.contents.first == removed_mark { return Cursor { ..cursor, next } }
+
+  // The records before the first gap stay where they are.
+  if cursor.other == cursor.next { return Cursor { ..cursor, next, other: next } }
+  Cursor { ..cursor, copying: next.offset - cursor.next.offset }
+}
+
+fn Step.move_cell(edit self, cursor: Cursor) -> Cursor {
+  if cursor.copying < cell_size { fail Damage.bad_record }
+
+  cell = @records.cell(cursor.next)
+  @draft.write(cell_offset(@header.layout, cursor.other), cell)
+  Cursor {
+    ..cursor,
+    next: @records.skip(cursor.next, cell_size),
+    other: @records.skip(cursor.other, cell_size),
+    copying: cursor.copying - cell_size,
+  }
+}
+
+// Ends the catalog's chain after its last record, and leaves the rest of it to be freed.
+fn Step.end_catalog(edit self, cursor: Cursor) -> Cursor {
+  (layout, old_catalog, kept) = (@header.layout, cursor.old_catalog, @header.catalog.size)
+  if kept == 0 {
+    return Cursor { ..cursor, phase: :free_catalog, chain: old_catalog }
+  }
+
+  last =
+    @records.skip(start_of(old_catalog), (kept - 1) / layout.cluster_size * layout.cluster_size)
+  next = @links.entry(checked(layout, last.cluster))
+  tail = Chain { first: last.cluster, size: old_catalog.size - last.offset }
+  Cursor {
+    ..cursor,
+    phase: :free_catalog,
+    chain: @relink_first(tail, entry: end_of_chain, next: next),
+  }
+}
