@@ -9,6 +9,7 @@ pub table Damage  | message: LogLine {
   shared_clusters | "two chains share a cluster"
   lost_clusters   | "some clusters are in use, but belong to no file"
   bad_journal     | "the journal of the interrupted growth is damaged"
+  bad_step        | "the journal of the interrupted change is damaged"
   half_patched    | "growth was interrupted, so run grow again to finish it"
   half_updated    | "a change was interrupted, so run put, remove or grow to finish it"
 }

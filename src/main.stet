@@ -14,6 +14,7 @@ import ./remove { remove_name }
 import ./report
 import ./soundness
 import ./survey { survey }
+import ./update
 
 // Enlarges a cluster-chain volume in place. An image is a file that simulates its disk.
 type Command =
@@ -62,7 +63,7 @@ ByteCount is FromText {
 
 fn grow(path: Path, size: Size?) {
   file = image.open_to_write(path)
-  header = image.read_header(file)
+  header = update.finish_interrupted(file)
   work = survey(file, header, size)
   io.write_stdout("{report.forecast(header.layout, work)}\n")
   moved = growth.carry_out(file, header, work)

@@ -194,6 +194,8 @@ table Concurrent | arguments: Str {
   grow           | "grow disk --size 200K"
   grow_more      | "grow disk --size 400K"
   list           | "list disk"
+  remove         | "remove disk img"
+  remove_inside  | "remove disk img/bun.svg"
 }
 
 test "two commands at once act as if one ran after the other" (
@@ -266,5 +268,22 @@ test "a name with an empty, . or .. part is a wrong argument" with scenarios {
     }
 
     expect_site_intact()
+  })
+}
+
+test "whatever fails, a remove is whole or not made, and grow finishes it" with scenarios {
+  with_tool(() => {
+    _ = run_command(create_site)
+    var exit_code = 1
+    simulate(() => { exit_code = run_command("remove disk img").exit_code })
+
+    expect run_command("grow disk --size 1M").exit_code == 0
+    scenarios.power_loss()
+    if exit_code != 0 and run_command("list disk").stdout.contains("img") {
+      expect_site_intact()
+    } else {
+      expect run_command("list disk").stdout
+        .ends_with("empty\n          15  index.html\n2 clusters in use\n")
+    }
   })
 }

@@ -3,7 +3,7 @@
 
 import io
 import ./damage { Damage }
-import ./header { Cursor, Header, Update }
+import ./header { Cursor, Header, Journal, Update }
 import ./image { gaps }
 import ./journal { replay }
 import ./soundness
@@ -14,10 +14,22 @@ pub data Summary { added: Size = 0, replaced: Size = 0, removed: Size = 0, free:
 
 // Returns the header of a volume that's fit to change, and how many of its clusters are free.
 pub fn ready_volume(file: io.File) -> (Header, Size) {
-  header = image.read_header(file)
+  header = finish_interrupted(file)
   if header.growth is not none { fail Damage.half_patched }
-  if header.update is not none { fail Damage.half_updated }
   (header, count_free(file, header))
+}
+
+// Finishes the update that the header names, if there is one, and returns the header.
+pub fn finish_interrupted(file: io.File) -> Header {
+  header = image.read_header(file)
+  Update { cursor, journal } = header.update else return header
+  if file.size() < header.layout.end() { fail Damage.cut_short }
+
+  // The header is written again, since the one that was read may not be durable.
+  finished = Header { ..header, update: none }
+  make_step(file, finished, cursor, journal) catch Damage(:bad_journal) { fail Damage.bad_step }
+  carry_out(file, finished, cursor, other_gap(journal.start))
+  finished
 }
 
 // Fails if the volume is damaged.
@@ -33,20 +45,23 @@ pub fn begin(file: io.File, header: Header) {
 }
 
 // Takes every step from `start` on, and leaves the `finished` header.
-pub fn carry_out(file: io.File, finished: Header, start: Cursor) {
-  var cursor = start, journal_at = gaps[0]
+pub fn carry_out(file: io.File, finished: Header, start: Cursor, first_gap: Size = gaps[0]) {
+  var cursor = start, journal_at = first_gap
   while cursor.phase is not :done {
     (draft, next) = next_step(file, finished, cursor)
     cursor = next
     if draft.is_empty() { continue }
 
-    journal = draft.save(journal_at)
-    image.write_header(file, Header { ..finished, update: Update { cursor, journal } })
-    replay(file, journal)
+    make_step(file, finished, cursor, draft.save(journal_at))
     journal_at = other_gap(journal_at)
   }
 
   image.write_header(file, finished)
+}
+
+fn make_step(file: io.File, finished: Header, cursor: Cursor, journal: Journal) {
+  image.write_header(file, Header { ..finished, update: Update { cursor, journal } })
+  replay(file, journal)
 }
 
 // A journal may be needed until the header names the next, so they take turns.

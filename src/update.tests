@@ -1,0 +1,175 @@
+// Interrupts updates at each of their writes.
+import system { FakeDisk }
+import ./growth
+import ./model { File, Recipe }
+import ./remove { remove_name }
+import ./survey { survey }
+
+with Fs, Disk, FileInfo, FileControl = FakeDisk.new()
+
+type Command = remove(Text)
+
+fn Command.run(self) {
+  file = image.open_to_write("disk")
+  _ = match self {
+    :remove(name) => remove_name(file, name)
+  }
+}
+
+fn header_on_disk() -> Header { image.read_header(io.open("disk")) }
+fn files_on_disk() -> List<File> { model.parse(io.read("disk")).files }
+fn recover() { _ = finish_interrupted(image.open_to_write("disk")) }
+
+// A command that wasn't interrupted, for the others to match.
+data Trial {
+  original: List<u8>,
+  command: Command,
+  was: List<File>,
+  expected: List<File>,
+  changes: Int,  // how many writes and syncs it took
+}
+
+fn disk_with(bytes: [u8]) -> FakeDisk {
+  var disk = FakeDisk.new()
+  disk.files["disk"] = bytes
+  disk.garbles_torn_writes = true
+  disk
+}
+
+fn Trial.new(recipe: Recipe, command: Command) -> Trial {
+  original = recipe.image()
+  was = model.parse(original).files
+  expected = match command {
+    :remove(name) => model.after_remove(was, name)
+  }
+
+  with Fs, Disk, FileInfo, FileControl = disk_with(original) {
+    command.run()
+    Disk.restart(0)
+    expect files_on_disk() == expected and expected != was
+    Trial { original, command, was, expected, changes: Disk.changes_tried }
+  }
+}
+
+// Readers see all of the update or none, unless they refuse. If they do, it can be finished.
+fn Trial.expect_recovery(self) {
+  if header_on_disk().update is none {
+    expect [@was, @expected].has(files_on_disk())
+    if files_on_disk() == @was { @command.run() }
+  } else {
+    recover()
+  }
+
+  // A last header that wasn't durable may be lost, and have to be written again.
+  Disk.restart(0)
+  recover()
+  expect files_on_disk() == @expected and io.read("disk").size == @original.size
+}
+
+type Fault = power_cut(seed: Int) | failed_write
+
+fn with_fault<E>(fault: Fault, changes: Int, work: fn() fails E | io.Error) {
+  match fault {
+    :power_cut(_) => Disk.power_loss_after = changes
+    :failed_write => Fs.failing_changes = [changes]
+  }
+
+  work() catch io.Error(_) {}
+  Fs.failing_changes = []
+  if fault is :power_cut(seed) { Disk.restart(seed * (changes + 1)) }
+}
+
+fn each_fault() -> Fault {
+  each(Fault.power_cut(0), :power_cut(1), :power_cut(2), :failed_write)
+}
+
+// It's full, and its catalog has two clusters.
+fn small_trial() -> Trial {
+  recipe = Recipe { clusters: 6, file_sizes: [700, 0, 300, 9], folders: [140], scatter_seed: 2 }
+  Trial(recipe, :remove(each("0", "d".repeat(140))))
+}
+
+// Each phase that can take several steps does, and they stop partway through chains and records.
+fn large_trial() -> Trial {
+  recipe = Recipe {
+    clusters: 4200,
+    file_sizes: List.filled(9, 3000),
+    folders: [1500],
+    scatter_seed: 3,
+  }
+
+  Trial(recipe, :remove(each("0", "d".repeat(1500))))
+}
+
+test "the power can fail at any write of a long update, and so can the write" {
+  set_time_limit(120s)
+  (trial, fault) = (large_trial(), each(Fault.power_cut(1), :failed_write))
+  for changes in 0..trial.changes {
+    with Fs, Disk, FileInfo, FileControl = disk_with(trial.original) {
+      with_fault(fault, changes, () => trial.command.run())
+      trial.expect_recovery()
+    }
+  }
+}
+
+test "a second fault can strike at any write of the recovery" {
+  set_time_limit(120s)
+  (trial, first, second) = (small_trial(), each_fault(), each(Fault.power_cut(1), :failed_write))
+  for changes in 0..trial.changes {
+    for more in 0..trial.changes - changes + 8 {
+      with Fs, Disk, FileInfo, FileControl = disk_with(trial.original) {
+        with_fault(first, changes, () => trial.command.run())
+        with_fault(second, more, () => recover())
+        trial.expect_recovery()
+      }
+    }
+  }
+}
+
+test "a run can be killed, and the next lose power before those writes are durable" {
+  set_time_limit(120s)
+  (trial, seed) = (small_trial(), each(0..3))
+  for changes in 0..trial.changes {
+    with Fs, Disk, FileInfo, FileControl = disk_with(trial.original) {
+      Disk.snapshot_at = changes
+      trial.command.run()
+      for more in 0..10 {
+        with Fs, Disk, FileInfo, FileControl = Disk.at_snapshot() {
+          Disk.kill_process()
+          with_fault(:power_cut(seed), more, () => recover())
+          trial.expect_recovery()
+        }
+      }
+    }
+  }
+}
+
+test "an update isn't finished from a damaged journal, or in an image that's cut short" {
+  trial = small_trial()
+  Fs.files["disk"] = trial.original
+  with_fault(:power_cut(0), 18, () => trial.command.run())
+  pending = header_on_disk().update else panic("the first step was recorded")
+  io.open_to_write("disk").write_at(pending.journal.start + 20, "?")
+  was = io.read("disk")
+  expect recover() fails Damage.bad_step
+  expect io.read("disk") == was
+
+  io.open_to_write("disk").resize(was.size - 1)
+  expect recover() fails Damage.cut_short
+  expect io.read("disk") == was[..was.size - 1]
+}
+
+test "an update is refused while a growth is unfinished, whatever its stage" {
+  trial = small_trial()
+  Fs.files["disk"] = trial.original
+  with_fault(:power_cut(0), each(0..40), () => {
+    file = image.open_to_write("disk")
+    header = image.read_header(file)
+    _ = growth.carry_out(file, header, survey(file, header, 700 << 10))
+  })
+
+  if header_on_disk().growth is none { return }
+  was = io.read("disk")
+  expect trial.command.run() fails Damage.half_patched
+  expect io.read("disk") == was
+}
