@@ -28,7 +28,7 @@ pub fn create_volume(path: Path, disk_size: Size, cluster_size: ClusterSize, sou
   found = if source is some(folder) { io.walk(folder, _ => true) } else { List<io.WalkEntry>() }
 
   var allocator = Allocator { layout }
-  names = found.map(entry => name_of(entry))
+  names = found.map(entry => checked_name(entry.name))
   header = Header { layout, catalog: allocator.allocate(names.sum(name => record_size(name.size))) }
   var records = List<Record>()
   for index, entry in found {
@@ -57,11 +57,11 @@ pub fn create_volume(path: Path, disk_size: Size, cluster_size: ClusterSize, sou
   }
 }
 
-fn name_of(entry: io.WalkEntry) -> Name {
-  Name.of(system.raw_name_bytes(entry.name)) else fail Refusal.long_name(entry.name)
+pub fn checked_name(name: Str) -> Name {
+  Name.of(system.raw_name_bytes(name)) else fail Refusal.long_name(name)
 }
 
-fn kind_of(entry: io.WalkEntry) -> Kind {
+pub fn kind_of(entry: io.WalkEntry) -> Kind {
   match entry.stat.kind {
     :file => :file
     :folder => :folder
