@@ -157,6 +157,15 @@ pub fn TableReader.next_used(edit self, first: Count, end: Count) -> Count? {
   none
 }
 
+// Returns the first slot from `first` on that's free.
+pub fn TableReader.next_free(edit self, first: Count) -> Count? {
+  for slot in first..@layout.cluster_count {
+    if not @is_used(slot) { return slot }
+  }
+
+  none
+}
+
 fn TableReader.load_page(edit self, page: Page) {
   claim @layout == old @layout
   claim if succeeds { @page == page }

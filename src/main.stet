@@ -10,6 +10,7 @@ import ./extract { extract_files }
 import ./growth
 import ./image
 import ./layout { ClusterSize }
+import ./put { put_source }
 import ./remove { remove_name }
 import ./report
 import ./soundness
@@ -18,12 +19,13 @@ import ./update
 
 // Enlarges a cluster-chain volume in place. An image is a file that simulates its disk.
 type Command =
-  | grow(image: cli.File, GrowOptions)          // enlarge a volume, or resume doing so
-  | preview(image: cli.File, GrowOptions)       // show what growing would cost
-  | create(image: cli.File, CreateOptions)      // make a new volume
-  | list(image: cli.File)                       // list a volume's files, and check it
+  | grow(image: cli.File, GrowOptions)  // enlarge a volume, or resume doing so
+  | preview(image: cli.File, GrowOptions)  // show what growing would cost
+  | create(image: cli.File, CreateOptions)  // make a new volume
+  | list(image: cli.File)  // list a volume's files, and check it
   | extract(image: cli.File, folder: cli.File)  // copy its files out into a folder
-  | remove(image: cli.File, name: VolumePath)   // remove a file, or a folder with all that's in it
+  | put(image: cli.File, source: cli.File, PutOptions)  // copy a file or a folder's contents in
+  | remove(image: cli.File, name: VolumePath)  // remove a file, or a folder with all that's in it
 
 type VolumePath = Text
   where it.split('/').all(part => part is not "" | "." | ".."),
@@ -39,7 +41,13 @@ data CreateOptions {
   cluster_size: ClusterSize = 4096,  // a power of two from 512 to 65536
 }
 
+data PutOptions {
+  name: VolumePath?,  // the file's path in the volume, or the folder to put the contents in
+}
+
 Command is cli.Cli
+
+PutOptions is cli.Cli { name as "--as NAME" }
 
 GrowOptions is cli.Cli { size as "--size SIZE" }
 
@@ -91,6 +99,11 @@ fn extract(path: Path, folder: Path) {
   extract_files(file, image.read_settled_header(file), folder)
 }
 
+fn put(path: Path, source: Path, as_name: Str?) {
+  file = image.open_to_write(path)
+  Console.print(report.summary(put_source(file, source, as_name)))
+}
+
 fn remove(path: Path, name: VolumePath) {
   file = image.open_to_write(path)
   Console.print(report.summary(remove_name(file, system.raw_name_bytes(name))))
@@ -105,6 +118,7 @@ fn run(command: Command) {
     }
     :list(file) => list(file.path())
     :extract(file, folder) => extract(file.path(), folder.path())
+    :put(file, source, options) => put(file.path(), source.path(), options.name)
     :remove(file, name) => remove(file.path(), name)
   }
 }

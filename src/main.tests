@@ -149,7 +149,13 @@ test "each command that reads a volume fails if list finds it damaged" (
     write_file("disk", model.with_stray_links([stray]))
     listed = run_command("list disk")
     result = run_command(
-      each("extract disk out", "preview disk --size 1M", "grow disk --size 1M", "remove disk 0")
+      each(
+        "extract disk out",
+        "preview disk --size 1M",
+        "grow disk --size 1M",
+        "remove disk 0",
+        "put disk site/empty",
+      )
     )
     expect (result.exit_code, result.stderr) == (listed.exit_code, listed.stderr)
   })
@@ -265,6 +271,7 @@ test "a name with an empty, . or .. part is a wrong argument" with scenarios {
       "''", "/img", "img/", "img//bun.svg", ".", "./img", "img/.", "..", "img/../empty",
     ] {
       expect run_command("remove disk {name}").exit_code == 2
+      expect run_command("put disk site --as {name}").exit_code == 2
     }
 
     expect_site_intact()

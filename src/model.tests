@@ -5,6 +5,29 @@ import random
 
 pub data File { name: Text, contents: List<u8> = [], is_folder: Bool = false }
 
+// Files of different names or sizes differ, and so do a file's clusters.
+pub fn filled_file(name: Str, size: Int) -> File {
+  var contents = List.filled(size, u8.wrap(size)), rng = random.new(u64(crc.crc32(u32(size), name)))
+  for at in 0..size by 64 { contents[at] = u8(rng.below(256)) }
+  File { name, contents }
+}
+
+// The folders that the new files need are made.
+pub fn after_put(files: [File], new_files: [File]) -> List<File> {
+  var batch = copy new_files
+  for file in new_files {
+    for at, byte in file.name.bytes {
+      if byte == '/' {
+        batch.push_unique(File { name: file.name[..at], is_folder: true })
+      }
+    }
+  }
+
+  var all = Map.of(files, file => (file.name, file))
+  for file in batch.sorted_by(file => file.name[..]) { all[file.name] = file }
+  all.values()
+}
+
 pub fn after_remove(files: [File], name: Str) -> List<File> {
   files.filter(file => not "{file.name}/".starts_with("{name}/"))
 }
@@ -30,6 +53,14 @@ pub data Volume {
   files: List<File> = [],
   // The number and the offset of each cluster in use: the catalog's in order, and then each file's.
   places: List<(Int, Int)> = [],
+}
+
+pub fn Volume.free(self) -> Int { @clusters - @places.size }
+
+pub fn Volume.clusters_to_put(self, new_files: [File]) -> Int {
+  catalog_size = after_put(@files, new_files).sum(file => 16 + file.name.size.round_up(16))
+  catalog_size.ceil_div(@cluster_size)
+    + new_files.sum(file => file.contents.size.ceil_div(@cluster_size))
 }
 
 fn width_of(clusters: Int) -> Int {

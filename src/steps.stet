@@ -8,7 +8,7 @@ import ./allocation { TableReader }
 import ./catalog { Name, cell_size, is_at_or_below }
 import ./damage { Damage }
 import ./draft { Draft, Full }
-import ./entries { Chain, Entry, end_of_chain, free }
+import ./entries { Chain, Entry, end_of_chain, free, no_chain }
 import ./header { Cursor, Header }
 import ./places { CatalogReader, cell_offset, checked, start_of }
 
@@ -44,14 +44,33 @@ pub fn next_step(file: io.File, header: Header, start: Cursor) -> (Draft, Cursor
 
 // Makes at most one edit, so that there's none to take back if the draft is full.
 fn Step.advance(edit self, cursor: Cursor, named: Name?) -> Cursor {
-  if cursor.chain.size > 0 { return Cursor { ..cursor, chain: @free_first(cursor.chain) } }
+  if cursor.chain.size > 0 {
+    is_linking = cursor.phase is :link_catalog | :link_files
+    chain = if is_linking { @link_first(cursor.chain) } else { @free_first(cursor.chain) }
+    return Cursor { ..cursor, chain }
+  }
 
   match cursor.phase {
-    :link_catalog | :link_files | :free_replaced => panic("only a put has these phases")
+    :link_catalog => Cursor { ..cursor, phase: :link_files, next: start_of(@header.catalog) }
+    :link_files => @find_unlinked(cursor)
+    :free_replaced => @find_replaced(cursor)
     :free_removed => @find_removed(cursor, named else panic("this phase has read its name"))
     :close_gaps => @close_gaps(cursor)
     :free_catalog | :done => Cursor { ..cursor, phase: :done }
   }
+}
+
+// A put wrote each cluster of a chain into the next one that was free. Returns the rest of the
+// chain.
+fn Step.link_first(edit self, chain: Chain) -> Chain {
+  layout = @header.layout
+  var next = end_of_chain
+  if chain.size > layout.cluster_size {
+    slot = checked(layout, chain.first) - layout.first_number()
+    next = layout.first_number() + (@links.next_free(slot + 1) else fail Damage.broken_chain)
+  }
+
+  @relink_first(chain, entry: next, next: next)
 }
 
 // Returns the rest of the chain.
@@ -65,6 +84,30 @@ fn Step.relink_first(edit self, chain: Chain, entry: Entry, next: Entry) -> Chai
   layout = @header.layout
   @draft.set_entry(layout, checked(layout, chain.first), entry)
   Chain { first: next, size: max(chain.size - layout.cluster_size, 0) }
+}
+
+fn Step.find_unlinked(edit self, cursor: Cursor) -> Cursor {
+  if cursor.next.offset == @header.catalog.size {
+    (next, other) = (start_of(cursor.old_catalog), start_of(@header.catalog))
+    return Cursor { ..cursor, phase: :free_replaced, next, other }
+  }
+
+  (head, next) = @records.head(cursor.next)
+  is_new =
+    head.contents.size > 0 and @links.entry(checked(@header.layout, head.contents.first)) == free
+  Cursor { ..cursor, next, chain: if is_new { head.contents } else { no_chain } }
+}
+
+// The new catalog begins with the old one's names, in the same order.
+fn Step.find_replaced(edit self, cursor: Cursor) -> Cursor {
+  if cursor.next.offset == cursor.old_catalog.size {
+    return Cursor { ..cursor, phase: :free_catalog, chain: cursor.old_catalog }
+  }
+
+  (was, next) = @records.head(cursor.next)
+  (now, other) = @records.head(cursor.other)
+  is_replaced = now.contents.first != was.contents.first
+  Cursor { ..cursor, next, other, chain: if is_replaced { was.contents } else { no_chain } }
 }
 
 fn Step.find_removed(edit self, cursor: Cursor, named: Name) -> Cursor {

@@ -1,0 +1,117 @@
+// Copies a file or a folder in. The files and a whole new catalog are written into free clusters,
+// and only then does an update link them, and free what they replace.
+
+import io
+import system
+import ./catalog { Kind, Name, Record, record_size }
+import ./damage { Damage }
+import ./entries { Chain, no_chain }
+import ./filler { Filler, reserve_lowest_free }
+import ./header { Cursor, Header }
+import ./report { clusters }
+import ./source { Item, gather }
+import ./update { Summary }
+
+pub type Refusal = is_folder(Text) | is_file(Text) | no_room(lacking: Int)
+
+pub Refusal is Shown {
+  fn text(self) -> LogLine {
+    match self {
+      :is_folder(name) => "{name} is a folder in the volume, so a file can't be put there"
+      :is_file(name) => "{name} is a file in the volume, so a folder can't be put there"
+      :no_room(lacking) => "the volume lacks {system.unquoted_line(clusters(lacking))} for this"
+    }
+  }
+}
+
+// What's to be put, and how it meets the catalog.
+data Batch {
+  items: Map<Name, Item>,
+  existing: Set<Name>,  // the items' names that the catalog has already
+  catalog_clusters: Int,
+  file_clusters: Int,
+}
+
+pub fn put_source(file: io.File, source: Path, as_name: Str?) -> Summary {
+  (header, free) = update.ready_volume(file)
+  batch = Batch(file, header, gather(source, as_name, file.stat()))
+  needed = batch.catalog_clusters + batch.file_clusters
+  if needed > free { fail Refusal.no_room(needed - free) }
+
+  reserve_lowest_free(file, header.layout, needed)
+  update.begin(file, header)
+  finished = Header { ..header, catalog: batch.write(file, header) }
+  update.carry_out(file, finished, Cursor {
+    phase: :link_catalog,
+    old_catalog: header.catalog,
+    chain: finished.catalog,
+  })
+
+  files = batch.items.count((_, item) => item is :file(..))
+  replaced = batch.items.count((name, item) => item is :file(..) and batch.existing.has(name))
+  Summary { added: files - replaced, replaced, free: update.count_free(file, finished) }
+}
+
+fn Batch.new(file: io.File, header: Header, take items: Map<Name, Item>) -> Batch {
+  var existing = Set<Name>()
+  catalog.each_record(file, header, record => {
+    item = items.get(record.name) else return
+    if existing.has(record.name) { fail Damage.bad_record }
+    existing.add(record.name)
+    match (record.kind, item) {
+      (:folder, :file(..)) => fail Refusal.is_folder(system.decode_file_name(record.name))
+      (:file, :folder) => fail Refusal.is_file(system.decode_file_name(record.name))
+      else => {}
+    }
+  })
+
+  cluster_size = header.layout.cluster_size
+  var catalog_size = header.catalog.size, file_clusters = 0
+  for name, item in items {
+    if not existing.has(name) { catalog_size += record_size(name.size) }
+    if item is :file(_, size) { file_clusters += size.ceil_div(cluster_size) }
+  }
+
+  Batch { items, existing, catalog_clusters: catalog_size.ceil_div(cluster_size), file_clusters }
+}
+
+// Returns the new catalog. It takes the lowest free clusters, and the files follow in its order.
+fn Batch.write(self, file: io.File, header: Header) -> Chain {
+  var records = Filler(file, header.layout), files = Filler(file, header.layout)
+  files.skip(@catalog_clusters)
+  catalog.each_record(file, header, record => {
+    contents = if @items.get(record.name) is some(:file(path, size)) {
+      copy_in(path, size, edit files)
+    } else {
+      record.contents
+    }
+
+    records.add(Record { ..record, contents }.encode())
+  })
+
+  for name, item in @items {
+    if @existing.has(name) { continue }
+
+    record = match item {
+      :folder => Record { name, kind: :folder, contents: no_chain }
+      :file(path, size) => Record { name, kind: :file, contents: copy_in(path, size, edit files) }
+    }
+
+    records.add(record.encode())
+  }
+
+  records.finish()
+}
+
+fn copy_in(path: Path, size: Int, edit filler: Filler) -> Chain {
+  source = io.open(path)
+  var copied = 0
+  source.fail_if_changed(() => source.read_with(chunk => {
+    if chunk.size > size - copied { fail source.error(:changed) }
+    filler.add(chunk)
+    copied += chunk.size
+  }))
+
+  if copied < size { fail source.error(:changed) }
+  filler.finish()
+}

@@ -1,0 +1,118 @@
+import system { FakeDisk }
+import ./image
+import ./model { File, Recipe, filled_file }
+
+with Fs, Disk, FileInfo, FileControl = FakeDisk.new()
+
+fn volume() -> model.Volume { model.parse(io.read("disk")) }
+fn put_folder() -> Summary { put_source(image.open_to_write("disk"), "new", none) }
+
+// Checks a put against the plain reader, which also finds any cluster that's lost.
+fn put_and_check(files: [File]) {
+  io.remove_tree("new")
+  io.make_folders("new")
+  for file in files { Fs.files["new/{file.name}"] = file.contents }
+
+  (original, was) = (io.read("disk"), volume())
+  expected = model.after_put(was.files, files)
+  lacking = was.clusters_to_put(files) - was.free()
+  if lacking > 0 {
+    expect put_folder() fails Refusal.no_room(lacking)
+    expect io.read("disk") == original
+    return
+  }
+
+  summary = put_folder()
+  now = volume()
+  expect now.files == expected
+  replaced = files.count(file => was.files.any(other => other.name == file.name))
+  expect summary == Summary { added: files.size - replaced, replaced, free: now.free() }
+  expect io.read("disk").size == original.size and Disk.resize never called
+}
+
+type Batches = List<List<(u8, u16)>> where it.size <= 4
+
+test "any files can be put in any volume, if it has the clusters" (
+  spare: u8,
+  sizes: List<u16>,
+  seed: u8?,
+  batches: Batches,
+) {
+  var recipe = Recipe {
+    clusters: 1,
+    file_sizes: sizes.map(size => Int(size) % 3000),
+    folders: [3],
+    scatter_seed: seed.map(number => Int(number)),
+  }
+
+  recipe.clusters = recipe.catalog_clusters() + sizes.size * 2 + spare
+  Fs.files["disk"] = recipe.image()
+  for batch in batches {
+    old_names = volume().files.filter(file => not file.is_folder).map(file => file.name)
+    var files = Map<Text, File>()
+    for (choice, size) in batch {
+      name: Text =
+        old_names.get(Int(choice) - 5) else "{["", "ddd/", "a/b/", "a."][choice % 4]}f{choice}"
+      files[name] = filled_file(name, Int(size) % 3000)
+    }
+
+    put_and_check(files.values())
+  }
+}
+
+test "the last free cluster is enough, however scattered they are, and one fewer isn't" {
+  (clusters, retired, cluster_size) =
+    each((250, 4, 512), (2900, 1100, 512), (4200, 0, 512), (300, 0, 4096))
+  sizes = List.filled(40, clusters * cluster_size / 80)
+  Fs.files["disk"] = Recipe {
+    clusters,
+    retired,
+    cluster_size,
+    file_sizes: sizes,
+    folders: [3],
+    scatter_seed: 1,
+  }.image()
+
+  var files =
+    [filled_file("0", 700), filled_file("ddd/large", 0), filled_file("empty", 0)].map(file => file)
+  room = (volume().free() - volume().clusters_to_put(files)) * cluster_size
+  for size in [room + 1, room] {
+    files[1] = filled_file("ddd/large", size)
+    put_and_check(files)
+  }
+
+  expect volume().files.has(files[1])
+}
+
+test "a 32-bit table and a catalog that's larger than a buffer are updated" {
+  var recipe = Recipe { clusters: 65_535, file_sizes: List.filled(10, 600), folders: [65_000] }
+  Fs.files["disk"] = recipe.image()
+  put_and_check([filled_file("0", 300_000), filled_file("z", 1)])
+}
+
+test "an empty volume takes an empty folder, and then files" {
+  Fs.files["disk"] = Recipe { clusters: 2, file_sizes: [] }.image()
+  put_and_check([])
+  put_and_check([filled_file("a", 512)])
+  expect volume().free() == 0
+}
+
+test "a file and a folder can't take each other's place" {
+  original = Recipe { clusters: 20, file_sizes: [1, 1], folders: [3] }.image()
+  Fs.files["disk"] = original
+  Fs.files["new/ddd"] = []
+  file = image.open_to_write("disk")
+  expect put_source(file, "new", none) fails Refusal.is_folder("ddd")
+  expect put_source(file, "new/ddd", none) fails Refusal.is_folder("ddd")
+  expect put_source(file, "new", each("0", "0/a")) fails Refusal.is_file("0")
+  expect put_source(file, "new/ddd", "0/a/b") fails Refusal.is_file("0")
+  expect io.read("disk") == original
+}
+
+test "a source whose size has changed since it was counted isn't copied" {
+  Fs.files["disk"] = Recipe { clusters: 20, file_sizes: [] }.image()
+  Fs.files["page"] = "four".bytes
+  file = image.open_to_write("disk")
+  var filler = Filler(file, image.read_header(file).layout)
+  expect copy_in("page", each(0, 3, 5), edit filler) fails io.Error { reason: :changed, .. }
+}
