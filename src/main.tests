@@ -294,3 +294,49 @@ test "whatever fails, a remove is whole or not made, and grow finishes it" with 
     }
   })
 }
+
+test "a full volume has a folder removed, and pages added and replaced" with scenarios {
+  scenarios.run(
+    main,
+    autostart: false,
+    files: [
+      ("site/img/b.svg", "<rect/>\n"),
+      ("site/img2.txt", "not in img\n"),
+      ("jan.html", "<p>January hours</p>\n"),
+      ("new/index.html", "<p>We have moved.</p>\n"),
+      ("new/about.html", ""),
+    ],
+    () => {
+      write_file("site/index.html", "<p>Fresh bread daily.</p>\n".repeat(24))
+      write_file("site/img/a.svg", "<circle/>\n".repeat(60))
+      write_file("long/index.html", "x".repeat(512) + "\n")
+      expect run_command("create disk.img --size 12K --cluster-size 512 --from site")
+        == CommandResult {}
+      expect run_command("remove disk.img img")
+        == changed("0 added, 0 replaced, 2 removed", "3 clusters")
+      expect run_command("put disk.img jan.html --as news/2027/jan.html")
+        == changed("1 added, 0 replaced, 0 removed", "2 clusters")
+      expect run_command("put disk.img long")
+        == refusal("the volume lacks 1 cluster for this, so first run grow with --size 13312")
+      expect run_command("put disk.img new")
+        == changed("1 added, 1 replaced, 0 removed", "3 clusters")
+      expect run_command("put disk.img jan.html --as news")
+        == refusal("\"news\" is a folder in the volume, so a file can't be put there")
+      expect run_command("remove disk.img news/../index.html")
+        is CommandResult { exit_code: 2, stdout: "", .. }
+      expect run_command("list disk.img") == CommandResult { stdout: changed_listing }
+    },
+  )
+}
+
+const changed_listing = """
+  7 clusters of 512 bytes, with 8-bit entries
+            11  img2.txt
+            22  index.html
+        folder  news
+        folder  news/2027
+            21  news/2027/jan.html
+             0  about.html
+  4 clusters in use
+
+  """

@@ -10,16 +10,24 @@ import ./filler { Filler, reserve_lowest_free }
 import ./header { Cursor, Header }
 import ./report { clusters }
 import ./source { Item, gather }
+import ./survey { size_that_adds }
 import ./update { Summary }
 
-pub type Refusal = is_folder(Text) | is_file(Text) | no_room(lacking: Int)
+pub type Refusal = is_folder(Text) | is_file(Text) | no_room(lacking: Int, disk_size: Size?)
 
 pub Refusal is Shown {
   fn text(self) -> LogLine {
     match self {
       :is_folder(name) => "{name} is a folder in the volume, so a file can't be put there"
       :is_file(name) => "{name} is a file in the volume, so a folder can't be put there"
-      :no_room(lacking) => "the volume lacks {system.unquoted_line(clusters(lacking))} for this"
+      :no_room(lacking, disk_size) => {
+        shortfall = system.unquoted_line(clusters(lacking))
+        match disk_size {
+          some(size) =>
+            "the volume lacks {shortfall} for this, so first run grow with --size {size}"
+          none => "the volume lacks {shortfall} for this, and can't grow that large"
+        }
+      }
     }
   }
 }
@@ -36,7 +44,9 @@ pub fn put_source(file: io.File, source: Path, as_name: Str?) -> Summary {
   (header, free) = update.ready_volume(file)
   batch = Batch(file, header, gather(source, as_name, file.stat()))
   needed = batch.catalog_clusters + batch.file_clusters
-  if needed > free { fail Refusal.no_room(needed - free) }
+  if needed > free {
+    fail Refusal.no_room(needed - free, size_that_adds(file, header, needed - free))
+  }
 
   reserve_lowest_free(file, header.layout, needed)
   update.begin(file, header)

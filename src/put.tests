@@ -1,33 +1,53 @@
 import system { FakeDisk }
+import ./growth
 import ./image
 import ./model { File, Recipe, filled_file }
+import ./survey { survey }
 
 with Fs, Disk, FileInfo, FileControl = FakeDisk.new()
 
 fn volume() -> model.Volume { model.parse(io.read("disk")) }
 fn put_folder() -> Summary { put_source(image.open_to_write("disk"), "new", none) }
 
-// Checks a put against the plain reader, which also finds any cluster that's lost.
+// Returns the size that the refusal names.
+fn refused_size(lacking: Int) -> Size {
+  _ = put_folder() catch Refusal(:no_room(said, some(size))) {
+    expect said == lacking
+    return size
+  }
+
+  panic("the put had too few clusters")
+}
+
+fn grow_disk(size: Size) {
+  file = image.open_to_write("disk")
+  header = image.read_header(file)
+  _ = growth.carry_out(file, header, survey(file, header, size))
+}
+
+// Checks a put against the plain reader, which also finds any cluster that's lost. If there are too
+// few, it has to be refused, and to fit once the volume has grown as it says.
 fn put_and_check(files: [File]) {
   io.remove_tree("new")
   io.make_folders("new")
   for file in files { Fs.files["new/{file.name}"] = file.contents }
 
-  (original, was) = (io.read("disk"), volume())
+  (original, was, resizes) = (io.read("disk"), volume(), Disk.resize.calls.size)
   expected = model.after_put(was.files, files)
   lacking = was.clusters_to_put(files) - was.free()
   if lacking > 0 {
-    expect put_folder() fails Refusal.no_room(lacking)
-    expect io.read("disk") == original
-    return
+    size = refused_size(lacking)
+    expect io.read("disk") == original and Disk.resize.calls.size == resizes
+    grow_disk(size)
   }
 
+  (size, later_resizes) = (io.read("disk").size, Disk.resize.calls.size)
   summary = put_folder()
   now = volume()
   expect now.files == expected
   replaced = files.count(file => was.files.any(other => other.name == file.name))
   expect summary == Summary { added: files.size - replaced, replaced, free: now.free() }
-  expect io.read("disk").size == original.size and Disk.resize never called
+  expect io.read("disk").size == size and Disk.resize.calls.size == later_resizes
 }
 
 type Batches = List<List<(u8, u16)>> where it.size <= 4
@@ -76,12 +96,10 @@ test "the last free cluster is enough, however scattered they are, and one fewer
   var files =
     [filled_file("0", 700), filled_file("ddd/large", 0), filled_file("empty", 0)].map(file => file)
   room = (volume().free() - volume().clusters_to_put(files)) * cluster_size
-  for size in [room + 1, room] {
-    files[1] = filled_file("ddd/large", size)
-    put_and_check(files)
-  }
-
-  expect volume().files.has(files[1])
+  excess = each(0, 1)
+  files[1] = filled_file("ddd/large", room + excess)
+  put_and_check(files)
+  expect (volume().clusters == clusters) == (excess == 0)
 }
 
 test "a 32-bit table and a catalog that's larger than a buffer are updated" {
@@ -115,4 +133,17 @@ test "a source whose size has changed since it was counted isn't copied" {
   file = image.open_to_write("disk")
   var filler = Filler(file, image.read_header(file).layout)
   expect copy_in("page", each(0, 3, 5), edit filler) fails io.Error { reason: :changed, .. }
+}
+
+test "the size that's named is enough where entries must widen, or the image is large already" {
+  clusters = each(250, 254, 4094)
+  Fs.files["disk"] = Recipe { clusters, file_sizes: [clusters * 512], scatter_seed: 1 }.image()
+    + List.filled(each(0, 600, 100_000), u8(0xee))
+  put_and_check([filled_file("a", each(0, 5000))])
+}
+
+test "no size is named if the format has too few numbers" {
+  Fs.files["disk"] = Recipe { clusters: 20, file_sizes: [] }.image()
+  file = io.open("disk")
+  expect size_that_adds(file, image.read_header(file), each((1 << 32) - 21, 1 << 54)) is none
 }

@@ -2,9 +2,10 @@
 
 import io
 import ./damage { Damage }
+import ./entries { max_clusters }
 import ./header { Growth, Header, Journal }
 import ./image { reads_agree }
-import ./layout { Count, Layout }
+import ./layout { Count, Layout, largest }
 import ./moves { Moves, covered_clusters, used_below }
 import ./plan { Plan, is_growth }
 import ./preview { Estimate, Preview }
@@ -88,6 +89,27 @@ pub fn survey(file: io.File, header: Header, requested: Size?) -> Work {
   }
 
   :grow(Job { preview, chosen, disk_size, progress })
+}
+
+// Returns a size that `survey` accepts, and whose plan adds at least this many clusters. Returns
+// none if the format runs out of numbers first.
+pub fn size_that_adds(file: io.File, header: Header, clusters: Int) -> Size? {
+  layout = header.layout
+  if clusters > max_clusters - layout.cluster_count { return none }
+
+  // The margin is for the larger table and the journal, so only a preview can tell if it's enough.
+  image_size = file.size()
+  var margin = layout.cluster_size
+  loop {
+    size = max(layout.end() + clusters * layout.cluster_size + margin, image_size)
+    if Preview.of_volume(file, header, size).choice() is some(chosen) {
+      if chosen.plan.target.cluster_count >= layout.cluster_count + clusters { return size }
+    } else if largest(size, layout.cluster_size)?.cluster_count == max_clusters {
+      return none
+    }
+
+    margin *= 4
+  }
 }
 
 // With no size requested, the volume grows to fill its image. After an interruption, the image's
