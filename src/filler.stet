@@ -39,6 +39,8 @@ pub fn reserve_lowest_free(file: io.File, layout: Layout, count: Size) {
 
     left -= run.length
   }
+
+  file.sync()
 }
 
 pub fn Filler.add(edit self, bytes: [u8]) {

@@ -2,6 +2,8 @@ import system { FakeDisk }
 import ./damage { Damage }
 import ./model { Recipe }
 import ./plan { Strategy }
+import ./put { put_source }
+import ./remove { remove_name }
 import ./survey { Refusal, survey }
 
 with Fs, Disk, FileInfo, FileControl = FakeDisk.new()
@@ -84,6 +86,26 @@ test "any volume keeps its files through a series of growths" (
 
   for (strategy, pages, extra) in steps {
     _ = grow_and_check(strategy, disk().size + Int(pages) * 4096 + Int(extra) * 100)
+  }
+}
+
+test "growth keeps its rules between puts and removes" (seed: u8, steps: [(Strategy, u8, u8); 3]) {
+  Fs.files["disk"] = Recipe {
+    clusters: 200,
+    file_sizes: List.filled(12, 2000),
+    folders: [3],
+    scatter_seed: seed,
+  }.image()
+
+  for (strategy, choice, pages) in steps {
+    was = model.parse(disk()).files
+    (removed, added) =
+      (was[Int(choice) % was.size].name, model.filled_file("p{choice}", Int(pages) * 50))
+    Fs.files[added.name] = added.contents
+    _ = remove_name(image.open_to_write("disk"), removed)
+    _ = put_source(image.open_to_write("disk"), "./{added.name}", none)
+    expect model.parse(disk()).files == model.after_put(model.after_remove(was, removed), [added])
+    _ = grow_and_check(strategy, disk().size + Int(pages) * 4096)
   }
 }
 

@@ -202,6 +202,8 @@ table Concurrent | arguments: Str {
   list           | "list disk"
   remove         | "remove disk img"
   remove_inside  | "remove disk img/bun.svg"
+  put            | "put disk site/index.html --as img/new.html"
+  put_folder     | "put disk site"
 }
 
 test "two commands at once act as if one ran after the other" (
@@ -340,3 +342,25 @@ const changed_listing = """
   4 clusters in use
 
   """
+
+test "whatever fails, a put is whole or not made, and the next command finishes it" with scenarios {
+  with_tool(() => {
+    _ = run_command(create_site)
+    write_file("new/img/bun.svg", "<svg/>")
+    write_file("new/menu.html", photo_text())
+    var exit_code = 1
+    simulate(() => { exit_code = run_command("put disk new").exit_code })
+
+    expect run_command("remove disk absent") == refusal("\"absent\" isn't in the volume")
+    listed = run_command("list disk")
+    if exit_code != 0 and not listed.stdout.contains("menu.html") {
+      expect_site_intact()
+      return
+    }
+
+    expect listed.stdout.ends_with("3889  menu.html\n11 clusters in use\n")
+    expect run_command("extract disk out") == CommandResult {}
+    expect read_file("out/img/bun.svg") == "<svg/>" and read_file("out/menu.html") == photo_text()
+    expect read_file("out/index.html") == "<h1>Bakery</h1>"
+  })
+}

@@ -49,7 +49,6 @@ pub fn put_source(file: io.File, source: Path, as_name: Str?) -> Summary {
   }
 
   reserve_lowest_free(file, header.layout, needed)
-  update.begin(file, header)
   finished = Header { ..header, catalog: batch.write(file, header) }
   update.carry_out(file, finished, Cursor {
     phase: :link_catalog,

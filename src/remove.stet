@@ -48,7 +48,6 @@ pub fn remove_name(file: io.File, name: [u8]) -> Summary {
     catalog: if kept == 0 { no_chain } else { Chain { ..header.catalog, size: kept } },
   }
 
-  update.begin(file, header)
   update.carry_out(file, finished, start)
   Summary { removed, free: update.count_free(file, finished) }
 }

@@ -1,12 +1,15 @@
-// Grows images that have holes, as those from `create` do. The host has to find space for a write
-// to a hole, and if its sync fails, writing it again doesn't save it.
+// Grows and changes images that have holes, as those from `create` do. The host has to find space
+// for a write to a hole, and if its sync fails, writing it again doesn't save it.
 import io
 import system { FakeDisk }
 import ./create { create_volume }
 import ./growth { carry_out }
 import ./image
 import ./model { File }
+import ./put { put_source }
+import ./remove { remove_name }
 import ./survey { survey }
+import ./update
 
 with Fs, Disk, FileInfo, FileControl = FakeDisk.new()
 
@@ -84,4 +87,53 @@ test "a host that can't set space aside doesn't stop growth, but one that's full
   Disk.reserve.answer_next(:failed(:unsupported))
   grow_disk(2 << 20)
   expect files_on_disk() == files
+}
+
+// Its entries run on into a block of the table that was never written.
+fn large_source() -> File {
+  file = model.filled_file("photo", 1_200_000)
+  Fs.files["photo"] = file.contents
+  file
+}
+
+test "a put into holes outlasts a restart, whichever write or sync failed at first" {
+  set_time_limit(120s)
+  var changes = 0
+  loop {
+    with Fs, Disk, FileInfo, FileControl = FakeDisk.new() {
+      files = create_disk(2200 << 10, 600) + [large_source()]
+      Fs.failing_changes = [changes]
+      _ = put_source(image.open_to_write("disk"), "photo", none) catch io.Error(_) {}
+      if not Fs.failing_changes.is_empty() {
+        expect changes > 30
+        return
+      }
+
+      // Once it's committed, it needs neither its source nor any more of the host's space.
+      if image.read_header(io.open("disk")).update is not none {
+        io.remove("photo")
+        Disk.free_bytes = 0
+      } else if files_on_disk() != files {
+        _ = put_source(image.open_to_write("disk"), "photo", none)
+      }
+
+      _ = update.finish_interrupted(image.open_to_write("disk"))
+      Disk.restart(0)
+      _ = update.finish_interrupted(image.open_to_write("disk"))
+      expect files_on_disk() == files
+    }
+
+    changes += 1
+  }
+}
+
+test "a full host stops a put or a remove before it changes anything" {
+  files = create_disk(2200 << 10, 600)
+  _ = large_source()
+  Disk.free_bytes = 0
+  expect put_source(image.open_to_write("disk"), "photo", none) fails io.Error { reason: :full, .. }
+
+  // This host counts its space by the byte, so even the gaps beside the headers are holes.
+  expect remove_name(image.open_to_write("disk"), "orders.txt") fails io.Error { reason: :full, .. }
+  expect image.read_header(io.open("disk")).update is none and files_on_disk() == files
 }

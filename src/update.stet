@@ -16,7 +16,14 @@ pub data Summary { added: Size = 0, replaced: Size = 0, removed: Size = 0, free:
 pub fn ready_volume(file: io.File) -> (Header, Size) {
   header = finish_interrupted(file)
   if header.growth is not none { fail Damage.half_patched }
-  (header, count_free(file, header))
+  free = count_free(file, header)
+
+  // A run that was stopped may have left its last header short of durable. Until it's written
+  // again, a restart could bring back an older one, which names a journal that this run will
+  // overwrite.
+  for start in gaps { image.reserve(file, start, image.gap_size) }
+  image.write_header(file, header)
+  (header, free)
 }
 
 // Finishes the update that the header names, if there is one, and returns the header.
@@ -35,13 +42,6 @@ pub fn finish_interrupted(file: io.File) -> Header {
 // Fails if the volume is damaged.
 pub fn count_free(file: io.File, header: Header) -> Size {
   header.layout.cluster_count - soundness.verify(file, header)
-}
-
-// Both copies of the header have to be durable before anything else is written. A run that was
-// stopped may have left one naming a journal or clusters that this run will overwrite.
-pub fn begin(file: io.File, header: Header) {
-  for start in gaps { image.reserve(file, start, image.gap_size) }
-  image.write_header(file, header)
 }
 
 // Takes every step from `start` on, and leaves the `finished` header.

@@ -1,24 +1,35 @@
 // Interrupts updates at each of their writes.
 import system { FakeDisk }
 import ./growth
-import ./model { File, Recipe }
+import ./model { File, Recipe, filled_file }
+import ./put { put_source }
 import ./remove { remove_name }
 import ./survey { survey }
 
 with Fs, Disk, FileInfo, FileControl = FakeDisk.new()
 
-type Command = remove(Text)
+type Command = remove(Text) | put(List<File>)
 
 fn Command.run(self) {
   file = image.open_to_write("disk")
   _ = match self {
     :remove(name) => remove_name(file, name)
+    :put(files) => {
+      for source in files { Fs.files["new/{source.name}"] = source.contents }
+      put_source(file, "new", none)
+    }
   }
 }
 
 fn header_on_disk() -> Header { image.read_header(io.open("disk")) }
 fn files_on_disk() -> List<File> { model.parse(io.read("disk")).files }
 fn recover() { _ = finish_interrupted(image.open_to_write("disk")) }
+
+fn grow_disk(size: Size) {
+  file = image.open_to_write("disk")
+  header = finish_interrupted(file)
+  _ = growth.carry_out(file, header, survey(file, header, size))
+}
 
 // A command that wasn't interrupted, for the others to match.
 data Trial {
@@ -41,6 +52,7 @@ fn Trial.new(recipe: Recipe, command: Command) -> Trial {
   was = model.parse(original).files
   expected = match command {
     :remove(name) => model.after_remove(was, name)
+    :put(files) => model.after_put(was, files)
   }
 
   with Fs, Disk, FileInfo, FileControl = disk_with(original) {
@@ -83,22 +95,22 @@ fn each_fault() -> Fault {
   each(Fault.power_cut(0), :power_cut(1), :power_cut(2), :failed_write)
 }
 
-// It's full, and its catalog has two clusters.
+// The catalog has two clusters. A remove has none free, and a put has just enough.
 fn small_trial() -> Trial {
   recipe = Recipe { clusters: 6, file_sizes: [700, 0, 300, 9], folders: [140], scatter_seed: 2 }
-  Trial(recipe, :remove(each("0", "d".repeat(140))))
+  files = [filled_file("0", 600), filled_file("a/b", 1)]
+  command = each(Command.remove("0"), :remove("d".repeat(140)), :put(files))
+  Trial(Recipe { ..recipe, clusters: if command is :put(_) { 11 } else { 6 } }, command)
 }
 
-// Each phase that can take several steps does, and they stop partway through chains and records.
+// Steps stop partway through chains and records, since those span more sectors than a step holds.
 fn large_trial() -> Trial {
-  recipe = Recipe {
-    clusters: 4200,
-    file_sizes: List.filled(9, 3000),
-    folders: [1500],
-    scatter_seed: 3,
-  }
-
-  Trial(recipe, :remove(each("0", "d".repeat(1500))))
+  files = [filled_file("0", 700), filled_file("a", 1_500_000), filled_file("b", 9)]
+  command = each(Command.remove("0"), :remove("d".repeat(1500)), :put(files))
+  Trial(
+    Recipe { clusters: 3500, file_sizes: List.filled(9, 5000), folders: [1500], scatter_seed: 3 },
+    command,
+  )
 }
 
 test "the power can fail at any write of a long update, and so can the write" {
@@ -147,8 +159,8 @@ test "a run can be killed, and the next lose power before those writes are durab
 test "an update isn't finished from a damaged journal, or in an image that's cut short" {
   trial = small_trial()
   Fs.files["disk"] = trial.original
-  with_fault(:power_cut(0), 18, () => trial.command.run())
-  pending = header_on_disk().update else panic("the first step was recorded")
+  with_fault(:power_cut(0), trial.changes - 5, () => trial.command.run())
+  pending = header_on_disk().update else panic("the last step is still named")
   io.open_to_write("disk").write_at(pending.journal.start + 20, "?")
   was = io.read("disk")
   expect recover() fails Damage.bad_step
@@ -162,14 +174,31 @@ test "an update isn't finished from a damaged journal, or in an image that's cut
 test "an update is refused while a growth is unfinished, whatever its stage" {
   trial = small_trial()
   Fs.files["disk"] = trial.original
-  with_fault(:power_cut(0), each(0..40), () => {
-    file = image.open_to_write("disk")
-    header = image.read_header(file)
-    _ = growth.carry_out(file, header, survey(file, header, 700 << 10))
-  })
-
+  with_fault(:power_cut(0), each(0..40), () => grow_disk(700 << 10))
   if header_on_disk().growth is none { return }
   was = io.read("disk")
   expect trial.command.run() fails Damage.half_patched
   expect io.read("disk") == was
+}
+
+test "a put doesn't overwrite what an earlier command's header may still name on the disk" {
+  set_time_limit(120s)
+  original = Recipe { clusters: 6, file_sizes: [700, 300], scatter_seed: 2 }.image()
+  (was, files) = (model.parse(original).files, [filled_file("a", 3000)])
+  size = original.size + 10 * 512
+  Fs.files["disk"] = original
+  grow_disk(size)
+  last_sync = Disk.changes_tried - 1
+
+  // The growth seems to have finished, but a restart would go back to its journal.
+  seed = each(0..4)
+  for changes in 0..20 {
+    with Fs, Disk, FileInfo, FileControl = disk_with(original) {
+      with_fault(:failed_write, last_sync, () => grow_disk(size))
+      expect header_on_disk().growth is none
+      with_fault(:power_cut(seed), changes, () => Command.put(files).run())
+      grow_disk(size)
+      expect [was, model.after_put(was, files)].has(files_on_disk())
+    }
+  }
 }
