@@ -1,5 +1,5 @@
-// Grows a large, badly fragmented volume of many files, and checks the built program's memory.
-// It needs GNU time, and fails without it, so that this is never left unmeasured.
+// Grows and changes a large, badly fragmented volume of many files, and checks the built program's
+// memory. It needs GNU time, and fails without it, so that this is never left unmeasured.
 
 import crc
 import error
@@ -94,5 +94,18 @@ fn main() {
     if not log.starts_with(forecast) or listing(program) != original {
       fail error.other("growing to {size} bytes didn't follow its preview, or changed the files")
     }
+  }
+
+  // Every record moves down, and then the page comes back last, in scattered clusters.
+  io.save("page", List.filled(clusters_per_file * 512, u8(0)))
+  _ = run_in_little_memory(
+    "time -f %M -o peak_kb {any_argument(program)} remove disk page-000000.html"
+  )
+  _ = run_in_little_memory(
+    "time -f %M -o peak_kb {any_argument(program)} put disk page --as page-000000.html"
+  )
+  lines = original.lines()
+  if listing(program).lines() != lines[1..files] + [lines[0], lines[files]] {
+    fail error.other("removing a page and putting it back changed the other files")
   }
 }
