@@ -159,7 +159,26 @@ pub fn TableReader.next_used(edit self, first: Count, end: Count) -> Count? {
 
 // Returns the first slot from `first` on that's free.
 pub fn TableReader.next_free(edit self, first: Count) -> Count? {
+  claim @layout == old @layout
+  claim if succeeds and result is some(slot) { first <= slot < @layout.cluster_count }
+  claim every disk: List<u8> {
+    if succeeds and reads_agree(disk) and (old self).matches(disk) {
+      @matches(disk)
+        and (every slot in first..(result else @layout.cluster_count) {
+          entry_in(disk, @layout, slot) != free
+        })
+        and if result is some(slot) { entry_in(disk, @layout, slot) == free }
+    }
+  }
+
   for slot in first..@layout.cluster_count {
+    invariant @layout == old @layout
+    invariant every disk: List<u8> {
+      if reads_agree(disk) and (old self).matches(disk) {
+        @matches(disk) and every passed in first..slot { entry_in(disk, @layout, passed) != free }
+      }
+    }
+
     if not @is_used(slot) { return slot }
   }
 

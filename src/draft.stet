@@ -59,6 +59,8 @@ fn Draft.load(edit self, at: Size) -> Size {
 
 // Writes the sectors as a journal. The caller has to sync the file.
 pub fn Draft.save(self, start: Size) -> Journal {
+  claim if succeeds { result.start == start }
+
   var writer = Writer(start)
   for at, sector in @sectors {
     image.reserve(@file, at, sector_size)

@@ -4,9 +4,9 @@
 import io
 import ./allocation { TableReader, page_entries, page_offset, page_size }
 import ./entries { Chain, no_chain }
-import ./image { buffer_size }
+import ./image { buffer_size, reads_agree }
 import ./layout { Count, Layout }
-import ./moves { Run }
+import ./moves { Run, is_in_use }
 
 pub type Filler {
   file: read io.File,
@@ -71,10 +71,36 @@ fn Filler.flush(edit self, size: Size) {
 
 // Takes the next free slot, and its free neighbors, up to `most` in all.
 fn Filler.next_run(edit self, most: Size) -> Run {
+  claim if succeeds {
+    old @next_slot <= result.first < result.first + result.length == @next_slot
+      and @next_slot <= @links.layout.cluster_count
+  }
+
+  // Of the slots that it passes, the free ones are just those in the run.
+  claim every disk: List<u8> {
+    if succeeds and reads_agree(disk) and (old @links).matches(disk) {
+      @links.matches(disk) and every slot in old @next_slot..@next_slot {
+        is_in_use(disk, @links.layout, slot) == (slot < result.first)
+      }
+    }
+  }
+
   first = @links.next_free(@next_slot) else panic("the free clusters were counted")
   limit = min(most, @links.layout.cluster_count - first)
   var length = 1
-  while length < limit and not @links.is_used(first + length) { length += 1 }
+  while length < limit and not @links.is_used(first + length) {
+    invariant 1 <= length <= @links.layout.cluster_count - first
+      and @links.layout == old @links.layout
+    invariant every disk: List<u8> {
+      if reads_agree(disk) and (old @links).matches(disk) {
+        @links.matches(disk)
+          and every slot in first..first + length { not is_in_use(disk, @links.layout, slot) }
+      }
+    }
+
+    length += 1
+  }
+
   @next_slot = first + length
   Run { first, length }
 }

@@ -92,6 +92,7 @@ fn Header.fields(self) -> Sector {
     sector.store_le32(36, 3)
     store_journal(edit sector, update.journal)
     store_cursor(edit sector, update.cursor)
+    return sector
   }
 
   growth = @growth else return sector

@@ -3,7 +3,6 @@
 import io
 import ./damage { Damage }
 import ./header { Header, Sector, repair_bit_of, sector_size }
-import ./layout { table_start }
 
 const primary_at = 0
 const backup_at = 4096
@@ -30,11 +29,13 @@ pub fn open_to_write(path: Path) -> io.File {
   file
 }
 
+spec fn is_header_at(at: Int) -> Bool { at == primary_at or at == backup_at }
+
 // Whether every read so far has agreed with `disk`, leaving out the headers and the reads that the
 // image's end cut short. Claims about what an image holds take this as their condition.
 pub spec fn reads_agree(disk: [u8]) -> Bool {
   (every io.File.read_at(_, at, bytes) returned count {
-    if at >= table_start and count == bytes.size { appears_at(disk, bytes, at) }
+    if not is_header_at(at) and count == bytes.size { appears_at(disk, bytes, at) }
   })
     and (every io.File.read_exact(_, at, _) returned found {
       if found is some(bytes) { appears_at(disk, bytes, at) }
@@ -43,7 +44,7 @@ pub spec fn reads_agree(disk: [u8]) -> Bool {
 
 pub fn read_into(file: io.File, at: Int, edit buffer: [u8]) {
   claim every disk: List<u8> {
-    if succeeds and at >= table_start and reads_agree(disk) { appears_at(disk, buffer, at) }
+    if succeeds and not is_header_at(at) and reads_agree(disk) { appears_at(disk, buffer, at) }
   }
 
   if file.read_at(at, edit buffer) < buffer.size { fail Damage.cut_short }

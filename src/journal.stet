@@ -132,6 +132,7 @@ pub fn replay(file: io.File, journal: Journal) {
       fail Damage.bad_journal
     }
 
+    if next + head_size + stored > journal.start + journal.size { fail Damage.bad_journal }
     image.read_into(file, next + head_size, edit buffer[..stored])
     buffer[stored..size].fill(0)
     file.write_at(at, buffer[..size])

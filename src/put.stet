@@ -41,6 +41,9 @@ data Batch {
 }
 
 pub fn put_source(file: io.File, source: Path, as_name: Str?) -> Summary {
+  // It can't resize the image, or make a file outside it.
+  claim never uses files except [files.read, io.File.write_at, io.File.sync, Disk.reserve]
+
   (header, free) = update.ready_volume(file)
   batch = Batch(file, header, gather(source, as_name, file.stat()))
   needed = batch.catalog_clusters + batch.file_clusters

@@ -19,6 +19,9 @@ pub Refusal is Shown {
 }
 
 pub fn remove_name(file: io.File, name: [u8]) -> Summary {
+  // It can't resize the image, or make a file outside it.
+  claim never uses files except [files.read, io.File.write_at, io.File.sync, Disk.reserve]
+
   (header, _) = update.ready_volume(file)
   var named_at: Size? = none
   var offset = 0, kept = 0, removed = 0

@@ -94,6 +94,15 @@ pub fn survey(file: io.File, header: Header, requested: Size?) -> Work {
 // Returns a size that `survey` accepts, and whose plan adds at least this many clusters. Returns
 // none if the format runs out of numbers first.
 pub fn size_that_adds(file: io.File, header: Header, clusters: Int) -> Size? {
+  claim never uses files except [files.read]
+  claim if succeeds and result is some(size) {
+    last Preview.of_volume(_, previewed, disk_size) returned preview
+      and previewed == header
+      and disk_size == size
+      and preview.choice() is some(chosen)
+      and chosen.plan.target.cluster_count >= header.layout.cluster_count + clusters
+  }
+
   layout = header.layout
   if clusters > max_clusters - layout.cluster_count { return none }
 

@@ -3,6 +3,7 @@
 
 import io
 import ./damage { Damage }
+import ./draft { Draft }
 import ./header { Cursor, Header, Journal, Update }
 import ./image { gaps }
 import ./journal { replay }
@@ -28,6 +29,8 @@ pub fn ready_volume(file: io.File) -> (Header, Size) {
 
 // Finishes the update that the header names, if there is one, and returns the header.
 pub fn finish_interrupted(file: io.File) -> Header {
+  claim never uses replay except [make_step]
+
   header = image.read_header(file)
   Update { cursor, journal } = header.update else return header
   if file.size() < header.layout.end() { fail Damage.cut_short }
@@ -46,6 +49,13 @@ pub fn count_free(file: io.File, header: Header) -> Size {
 
 // Takes every step from `start` on, and leaves the `finished` header.
 pub fn carry_out(file: io.File, finished: Header, start: Cursor, first_gap: Size = gaps[0]) {
+  // A journal is never saved where the last header that this wrote has its own.
+  claim before Draft.save(_, at) {
+    not (last image.write_header(_, written) returned _ and written.update?.journal.start == at)
+  }
+
+  claim never uses replay except [make_step]
+
   var cursor = start, journal_at = first_gap
   while cursor.phase is not :done {
     (draft, next) = next_step(file, finished, cursor)
@@ -60,6 +70,11 @@ pub fn carry_out(file: io.File, finished: Header, start: Cursor, first_gap: Size
 }
 
 fn make_step(file: io.File, finished: Header, cursor: Cursor, journal: Journal) {
+  // Nothing is patched until a header that names the journal has been written.
+  claim before replay(_, replayed) {
+    last image.write_header(_, written) returned _ and written.update?.journal == replayed
+  }
+
   image.write_header(file, Header { ..finished, update: Update { cursor, journal } })
   replay(file, journal)
 }
