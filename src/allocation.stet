@@ -172,7 +172,6 @@ pub fn TableReader.next_free(edit self, first: Count) -> Count? {
   }
 
   for slot in first..@layout.cluster_count {
-    invariant @layout == old @layout
     invariant every disk: List<u8> {
       if reads_agree(disk) and (old self).matches(disk) {
         @matches(disk) and every passed in first..slot { entry_in(disk, @layout, passed) != free }

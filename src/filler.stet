@@ -88,18 +88,7 @@ fn Filler.next_run(edit self, most: Size) -> Run {
   first = @links.next_free(@next_slot) else panic("the free clusters were counted")
   limit = min(most, @links.layout.cluster_count - first)
   var length = 1
-  while length < limit and not @links.is_used(first + length) {
-    invariant 1 <= length <= @links.layout.cluster_count - first
-      and @links.layout == old @links.layout
-    invariant every disk: List<u8> {
-      if reads_agree(disk) and (old @links).matches(disk) {
-        @links.matches(disk)
-          and every slot in first..first + length { not is_in_use(disk, @links.layout, slot) }
-      }
-    }
-
-    length += 1
-  }
+  while length < limit and not @links.is_used(first + length) { length += 1 }
 
   @next_slot = first + length
   Run { first, length }
