@@ -26,7 +26,8 @@ pub fn Filler.skip(edit self, count: Size) {
   while left > 0 { left -= @next_run(left).length }
 }
 
-// Has the host set aside this many free clusters, and the pages that have their entries.
+// Has the host set aside this many free clusters, and the pages that have their entries. It syncs,
+// so that the space is safely theirs before anything is written there.
 pub fn reserve_lowest_free(file: io.File, layout: Layout, count: Size) {
   var filler = Filler(file, layout), left = count
   while left > 0 {

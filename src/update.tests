@@ -185,7 +185,7 @@ test "a put doesn't overwrite what an earlier command's header may still name on
   set_time_limit(120s)
   original = Recipe { clusters: 6, file_sizes: [700, 300], scatter_seed: 2 }.image()
   (was, files) = (model.parse(original).files, [filled_file("a", 3000)])
-  size = original.size + 10 * 512
+  size = 700 << 10
   Fs.files["disk"] = original
   grow_disk(size)
   last_sync = Disk.changes_tried - 1
