@@ -60,6 +60,8 @@
   the format has none. `remove` needs no free cluster.
 - `put` fails, and leaves the files as they were, if a source file changes while it's being copied.
 - `put` has the host set aside the space for its clusters and their entries before it writes any.
+- On a sound volume, even a `put` or `remove` that's refused writes the header again, unchanged, in case
+  an interrupted run left it short of durable. A `grow` that's refused doesn't.
 - `remove` keeps the other names in their order. Neither command erases the bytes that it frees.
 - `put` and `remove` refuse while a growth is unfinished, even one that's still moving.
 - A `put` or `remove` that's interrupted before its first step is recorded (FORMAT.md) has changed

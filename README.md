@@ -1,8 +1,9 @@
 # volgrow
 
 Enlarges a cluster-chain volume in place. The allocation table at the front grows, with wider entries
-if it needs them, and only the clusters that it displaces are moved. A volume lives in an image file,
-which simulates its disk. FORMAT.md gives the format, which is not Microsoft's FAT.
+if it needs them, and only the clusters that it displaces are moved. Files can be put in and removed in
+place too. A volume lives in an image file, which simulates its disk. FORMAT.md gives the format, which
+is not Microsoft's FAT.
 
 Build it with `stet build -o tmp/volgrow`, and put that on your PATH. Then, in an empty folder:
 
@@ -24,6 +25,27 @@ Build it with `stet build -o tmp/volgrow`, and put that on your PATH. Then, in a
 If the image has been made larger already, leave out `--size`. If `grow` is interrupted, run it again.
 A command exits with 1 if it fails, and with 2 if its arguments are wrong.
 
+## Changing files
+    $ echo '<p>January hours</p>' > jan.html
+    $ volgrow put disk.img jan.html --as news/jan.html
+    files:     1 added, 0 replaced, 0 removed
+    free:      30,788 clusters
+    $ volgrow remove disk.img orders.txt
+    files:     0 added, 0 replaced, 1 removed
+    free:      32,622 clusters
+
+`put IMAGE SOURCE [--as NAME]` copies in a file, or a folder's contents. They go at the top, unless NAME
+gives the file's path or the folder to put them in. Missing folders are made. A file of the same name
+is replaced and keeps its place in `list`, and new names come last. It refuses to swap a file for a
+folder or the reverse, and refuses links, devices, paths over 65,535 bytes and the image itself. If it
+lacks clusters, it names a `--size` to grow to.
+
+`remove IMAGE NAME` removes a file, or a folder with all that's in it, even if no cluster is free.
+NAME is a path from the volume's top, with no empty, `.` or `..` part.
+
+Each happens wholly or not at all. If one is interrupted, the next `put`, `remove` or `grow` finishes
+it without its source, unless it had changed nothing yet. Until then the other commands may refuse.
+
 ## How it works
 - **Evacuating** retires the displaced clusters' numbers. All the others keep theirs, so little else
   is rewritten. It tends to win when the table grows a little.
@@ -36,6 +58,16 @@ and replays the journal. Start reading at src/plan.stet and src/growth.stet.
 
 A 2 GB volume of 200,000 files in 512-byte clusters grew to 4 GB in 0.3 s, and on to 200 GB in 4 s.
 Growing took about 1.2 MB of memory at every size, up to the format's limit of 4 billion clusters.
+
+`put` writes its files and a new catalog into free clusters, where they change nothing. Then it links
+them and frees what they replace, in small steps whose journals fit beside the headers. `remove` frees
+its files and closes up the catalog in the same way. Start reading at src/update.stet and src/steps.stet.
+
+A step rewrites 3 KB and takes three syncs, so a large change is as slow as the disk's syncs. In
+512-byte clusters, putting or removing 1 GB takes about 8,000 of them, and removing the first of
+200,000 files about 9,000. Each took 3 s or less, in under 2 MB of memory, where a sync takes 0.1 ms.
+Putting those 200,000 files took 3 s and 70 MB. Both commands check the whole volume before and after,
+which takes 12 s at the format's limit.
 
 ## Limits
 - `grow` refuses a size whose added space has no room for its journal, even if a smaller one works. A
@@ -76,6 +108,14 @@ Of what's written, each step by itself:
   and is written to both of its places.
 - `preview` only reads and locks. The compiler checks this one.
 
+Of `put` and `remove`:
+- They never call for the image to be resized, and create no file. The compiler checks this one.
+- The search for clusters to fill finds only free ones, in order, and passes over none.
+- A step is only replayed after a header that names its journal has been written. Within a run of
+  steps, the next journal never starts in that one's place. What's said of replay above holds here too.
+- A `--size` is only named if a preview of it chose a plan that adds the clusters asked for. That rule
+  is checked on every call.
+
 The claims about an image's contents suppose that nobody else changes it while it's being read.
 
 ## What's only tested
@@ -98,6 +138,15 @@ The claims about an image's contents suppose that nobody else changes it while i
   wholly fragmented, and needs GNU time. test/largest.sh holds it to 8 MB at the format's limit,
   and is skipped on a host that can't make a sparse file of 3 TB.
 - The size that an image is left with, when another is chosen or it's cut short between runs.
+- That `put` and `remove` leave the right files, in the right order, with no cluster lost, and that
+  `put` needs just the clusters that it should. No proof covers what a step changes, that its journal
+  fits, or where the files' bytes are written. The plain reader checks generated and fragmented
+  volumes, with growths in between, and the size that's named is grown to and tried.
+- That they happen wholly or not at all. Small and long ones get a failure and a torn power cut at each
+  write. Small ones also get a kill, and a second fault at each write of the recovery. A put into a
+  sparse image gets a failure at each write, and a host that fills up. Pairs of commands are run at once.
+- test/update.sh kills the real `put` and `remove`, and holds them to 3 MB of memory with a 22 MB file
+  and a folder of 50,000 names. test/memory.stet does the same for memory on its volume.
 - `create`, `list`, `extract`, and the refusal of damaged images. A small volume is tried with each of
   its links leading to each of its clusters.
 
