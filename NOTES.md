@@ -1,11 +1,12 @@
 # Notes
 
 ## Open questions
-- **May SOURCE itself be a link?** A link to a folder is followed, as `create --from` follows it. Any
-  other is refused, as `create` refuses every link that would become a name in the volume.
-- **Should `--as` refuse a part that's too long for the host?** It doesn't, since `create` only limits
-  the whole path. But most hosts allow 255 bytes, and `extract` stops at a name that it can't write,
-  until that's removed.
+- **Should a mirror stay all-or-nothing, even where that costs it room?** It does. The ticket counts the
+  removed files' clusters toward the room, but rule 8 forbids that for what's new from the source. If
+  it overwrote a removed file and was then interrupted, it could be neither undone nor finished without
+  its source. So new and changed files, and the source's names, need room that's free beforehand.
+- **Should a mirror go ahead whenever those fit?** It could. But the ticket only takes the removed
+  files' clusters off what `put` needs, so it refuses if that's still too many.
 
 ## Rules that must always hold
 1. Every file keeps its name and its exact bytes.
@@ -17,11 +18,14 @@
 7. Growing needs only a few buffers, however large the volume is.
 8. A `put` or `remove` happens wholly or not at all, wherever it's interrupted. No command shows part
    of one, and the next `put`, `remove` or `grow` finishes or undoes it without its source.
-9. Every file that it doesn't name keeps its name and exact bytes, and every file put has its
-   source's bytes.
+9. Every file that it doesn't name or mirror away keeps its name and exact bytes, and every file put
+   has its source's bytes.
 10. It loses no space, never changes the image's size, and keeps nothing outside the image.
 11. Its memory may grow with the number of names put, but not with the volume or a file's size.
 12. Growth keeps rules 1 to 7 on a volume that has been changed.
+13. After a mirror, the place mirrored holds exactly the source's names and bytes. A mirror is one
+    `put`, so rules 8 to 12 hold for it.
+14. With `--as`, every file outside NAME keeps its name and exact bytes.
 
 ## Other rules
 - If both plans write as many bytes, the one that gives more clusters wins, and then evacuating.
@@ -58,6 +62,13 @@
 - `put` needs free clusters for every file that it copies and for a whole new catalog, even if it
   changes nothing. With fewer, it says how many it lacks, and names a `--size` that's enough, unless
   the format has none. `remove` needs no free cluster.
+- A mirror needs as many as `put`, with its smaller catalog, less the clusters of the files that it
+  removes. But it never needs fewer than its new and changed files take, along with any that the old
+  catalog would gain from one more record for each of the source's names.
+- A mirror counts a file as replaced even if its bytes are the same.
+- A mirror refuses a file or an empty folder, but takes a folder that holds only empty folders.
+- A SOURCE that's a link is followed if it leads to a folder, and is otherwise refused.
+- A part of `--as` can't be longer than 255 bytes, but a part of the name to `remove` can.
 - `put` fails, and leaves the files as they were, if a source file changes while it's being copied.
 - `put` has the host set aside the space for its clusters and their entries before it writes any.
 - On a sound volume, even a `put` or `remove` that's refused writes the header again, unchanged, in case
