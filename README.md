@@ -41,7 +41,8 @@ folder or the reverse, and refuses links, devices, paths over 65,535 bytes and t
 lacks clusters, it names a `--size` to grow to.
 
 `remove IMAGE NAME` removes a file, or a folder with all that's in it, even if no cluster is free.
-NAME is a path from the volume's top, with no empty, `.` or `..` part.
+NAME is a path from the volume's top, with no empty, `.` or `..` part. After `--as`, no part can be
+longer than 255 bytes, since most hosts couldn't extract it.
 
 Each happens wholly or not at all. If one is interrupted, the next `put`, `remove` or `grow` finishes
 it without its source, unless it had changed nothing yet. Until then the other commands may refuse.

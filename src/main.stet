@@ -31,6 +31,13 @@ type VolumePath = Text
   where it.split('/').all(part => part is not "" | "." | ".."),
     "must be a path from the volume's top, such as img/logo.png, with no empty, . or .. part"
 
+// Most hosts allow no longer name, and one that extract can't write stops it.
+const max_part_size = 255
+
+type NewPath = VolumePath
+  where system.raw_name_bytes(it).split('/').all(part => part.size <= max_part_size),
+    "can't have a part that's longer than 255 bytes"
+
 data GrowOptions {
   size: ByteCount?,  // the disk's new size, if the image isn't that large already
 }
@@ -42,7 +49,7 @@ data CreateOptions {
 }
 
 data PutOptions {
-  name: VolumePath?,  // the file's path in the volume, or the folder to put the contents in
+  name: NewPath?,  // the file's path in the volume, or the folder to put the contents in
 }
 
 Command is cli.Cli

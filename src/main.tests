@@ -280,6 +280,21 @@ test "a name with an empty, . or .. part is a wrong argument" with scenarios {
   })
 }
 
+test "a part of --as can have 255 bytes and no more, but remove takes any" with scenarios {
+  with_tool(() => {
+    write_file("disk", model.Recipe { clusters: 40, file_sizes: [], folders: [256] }.image())
+    long = "d".repeat(256)
+    for name in [long, "{long}/a", "a/{long}", "é".repeat(128)] {
+      expect run_command("put disk site/empty --as {name}")
+        is CommandResult { exit_code: 2, stdout: "", .. }
+    }
+
+    expect run_command("put disk site/empty --as {long[1..]}/{long[1..]}").exit_code == 0
+    expect run_command("remove disk {long}")
+      == changed("0 added, 0 replaced, 0 removed", "38 clusters")
+  })
+}
+
 test "whatever fails, a remove is whole or not made, and grow finishes it" with scenarios {
   with_tool(() => {
     _ = run_command(create_site)

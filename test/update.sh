@@ -41,6 +41,11 @@ echo odd > "new/$odd"
 cp -r new "site/img/$odd"
 expect_site site
 
+# A part's limit counts the bytes that the host will see.
+longest=$(printf '\377%.0s' $(seq 255))
+"$PROGRAM" put disk "new/$odd" --as "$longest" > log
+"$PROGRAM" remove disk "$longest" > log
+
 mkfifo new/pipe
 ln -s site/index.html link
 for source in new new/pipe link /dev/null; do
