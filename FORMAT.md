@@ -17,7 +17,7 @@ It takes 512 bytes. The backup is read only if the first copy isn't valid.
 | 20 | 4 | How many clusters there are |
 | 24 | 4 | The catalog's first cluster |
 | 28 | 8 | The catalog's size in bytes |
-| 36 | 4 | What's unfinished: 1 for a growth that's moving, 2 for one that's patching, 3 for an update, or else 0. Fields that don't apply are 0 |
+| 36 | 4 | What's unfinished: 1 for a growth that's moving, 2 for one that's patching, 3 for an update, 4 for an update that's a mirror, or else 0. Fields that don't apply are 0 |
 | 40 | 8 | The size of the disk that it's growing to fill |
 | 48 | 8 | How many clusters it has moved |
 | 56 | 8 | When patching or updating, the journal's offset |
@@ -25,6 +25,9 @@ It takes 512 bytes. The backup is read only if the first copy isn't valid.
 | 72 | 4 | When patching or updating, the journal's CRC-32 |
 | 76 | 1 | The repair bit, 0 or 1 |
 | 80 | 60 | When updating, the cursor |
+| 140 | 8 | When mirroring, the offset in the old catalog at which records were appended |
+| 148 | 4 | When mirroring, 1 if it covers one folder, or 0 for the whole volume |
+| 152 | 4 + 8 | The place of that folder's record: a cluster, and an offset from the catalog's start |
 | 508 | 4 | The CRC-32 of the bytes before it |
 
 The copies are written one at a time, with a sync after each. The backup goes first, and takes the

@@ -47,6 +47,13 @@ pub data Cursor {
   next: Place = Place {},   // how far the phase has read in its catalog
   other: Place = Place {},
   copying: Size = 0,  // how many bytes are left of the record that's being moved
+  mirror: Mirror? = none,
+}
+
+// A mirror appends the source's records to the old catalog, so the cursor's has those too.
+pub data Mirror {
+  appended_at: Size,
+  top: Place?,  // the record of the folder that's mirrored, unless it's the whole volume
 }
 
 // An offset in a catalog, and the cluster that holds it.
@@ -89,7 +96,7 @@ fn Header.fields(self) -> Sector {
   sector.store_le32(24, u32(@catalog.first))
   sector.store_le64(28, u64(@catalog.size))
   if @update is some(update) {
-    sector.store_le32(36, 3)
+    sector.store_le32(36, if update.cursor.mirror is none { 3 } else { 4 })
     store_journal(edit sector, update.journal)
     store_cursor(edit sector, update.cursor)
     return sector
@@ -127,6 +134,14 @@ fn store_cursor(edit sector: Sector, cursor: Cursor) {
   sector.store_le32(120, u32(cursor.other.cluster))
   sector.store_le64(124, u64(cursor.other.offset))
   sector.store_le64(132, u64(cursor.copying))
+  mirror = cursor.mirror else return
+
+  sector.store_le64(140, u64(mirror.appended_at))
+  top = mirror.top else return
+
+  sector.store_le32(148, 1)
+  sector.store_le32(152, u32(top.cluster))
+  sector.store_le64(156, u64(top.offset))
 }
 
 fn from_fields(sector: Sector) -> Header? {
@@ -145,7 +160,7 @@ fn from_fields(sector: Sector) -> Header? {
     0 => return header
     1 => :moving
     2 => :patching(try journal_in(sector))
-    3 => {
+    3 | 4 => {
       update = Update { cursor: try cursor_in(sector), journal: try journal_in(sector) }
       return Header { ..header, update }
     }
@@ -172,6 +187,15 @@ fn cursor_in(sector: Sector) -> Cursor? {
     next: Place { cluster: sector.load_le32(108), offset: try size_at(sector, 112) },
     other: Place { cluster: sector.load_le32(120), offset: try size_at(sector, 124) },
     copying: try size_at(sector, 132),
+    mirror: if sector.load_le32(36) == 4 { try mirror_in(sector) } else { none },
+  }
+}
+
+fn mirror_in(sector: Sector) -> Mirror? {
+  top = Place { cluster: sector.load_le32(152), offset: try size_at(sector, 156) }
+  Mirror {
+    appended_at: try size_at(sector, 140),
+    top: if sector.load_le32(148) == 0 { none } else { top },
   }
 }
 

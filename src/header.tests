@@ -10,6 +10,14 @@ test "a header reads back" (header: Header, repair_bit: Bool) {
   expect Header.decode(sector) == header and repair_bit_of(sector) == repair_bit
 }
 
+test "a mirror has a stage of its own, so that an older program can't finish it as a put" {
+  stage = each(3, 4)
+  mirror: Mirror? = if stage == 4 { Mirror { appended_at: 32, top: none } } else { none }
+  cursor = Cursor { phase: :link_catalog, old_catalog: sample().catalog, mirror }
+  update = Update { cursor, journal: Journal { start: 512, size: 0, checksum: 0 } }
+  expect Header { ..sample(), update }.encode().load_le32(36) == stage
+}
+
 test "a header with any byte changed is refused" {
   var sector = sample().encode()
   sector[each(0..sector_size)] ^= 1
