@@ -33,10 +33,10 @@ pub Refusal is Shown {
 }
 
 // What's to be put, and how it meets the catalog.
-data Batch {
+pub data Batch {
   items: Map<Name, Item>,
-  existing: Set<Name>,  // the items' names that the catalog has already
-  catalog_clusters: Int,
+  existing: Set<Name>,  // the items' names that the catalog has already, in its order
+  catalog_size: Int,    // with the new names
   file_clusters: Int,
 }
 
@@ -45,26 +45,37 @@ pub fn put_source(file: io.File, source: Path, as_name: Str?) -> Summary {
   claim never uses files except [files.read, io.File.write_at, io.File.sync, Disk.reserve]
 
   (header, free) = update.ready_volume(file)
-  batch = Batch(file, header, gather(source, as_name, file.stat()))
-  needed = batch.catalog_clusters + batch.file_clusters
-  if needed > free {
-    fail Refusal.no_room(needed - free, size_that_adds(file, header, needed - free))
-  }
+  Batch(file, header, gather(source, as_name, file.stat())).put(file, header, free)
+}
 
+pub fn Batch.put(self, file: io.File, header: Header, free: Size) -> Summary {
+  catalog_clusters = @catalog_size.ceil_div(header.layout.cluster_size)
+  needed = catalog_clusters + @file_clusters
+  check_room(file, header, needed, free)
   reserve_lowest_free(file, header.layout, needed)
-  finished = Header { ..header, catalog: batch.write(file, header) }
+  finished = Header { ..header, catalog: @write(file, header, catalog_clusters) }
   update.carry_out(file, finished, Cursor {
     phase: :link_catalog,
     old_catalog: header.catalog,
     chain: finished.catalog,
   })
 
-  files = batch.items.count((_, item) => item is :file(..))
-  replaced = batch.items.count((name, item) => item is :file(..) and batch.existing.has(name))
-  Summary { added: files - replaced, replaced, free: update.count_free(file, finished) }
+  @summary(update.count_free(file, finished))
 }
 
-fn Batch.new(file: io.File, header: Header, take items: Map<Name, Item>) -> Batch {
+pub fn check_room(file: io.File, header: Header, needed: Int, free: Size) {
+  if needed > free {
+    fail Refusal.no_room(needed - free, size_that_adds(file, header, needed - free))
+  }
+}
+
+pub fn Batch.summary(self, free: Size) -> Summary {
+  files = @items.count((_, item) => item is :file(..))
+  replaced = @items.count((name, item) => item is :file(..) and @existing.has(name))
+  Summary { added: files - replaced, replaced, free }
+}
+
+pub fn Batch.new(file: io.File, header: Header, take items: Map<Name, Item>) -> Batch {
   var existing = Set<Name>()
   catalog.each_record(file, header, record => {
     item = items.get(record.name) else return
@@ -77,20 +88,19 @@ fn Batch.new(file: io.File, header: Header, take items: Map<Name, Item>) -> Batc
     }
   })
 
-  cluster_size = header.layout.cluster_size
   var catalog_size = header.catalog.size, file_clusters = 0
   for name, item in items {
     if not existing.has(name) { catalog_size += record_size(name.size) }
-    if item is :file(_, size) { file_clusters += size.ceil_div(cluster_size) }
+    if item is :file(_, size) { file_clusters += size.ceil_div(header.layout.cluster_size) }
   }
 
-  Batch { items, existing, catalog_clusters: catalog_size.ceil_div(cluster_size), file_clusters }
+  Batch { items, existing, catalog_size, file_clusters }
 }
 
 // Returns the new catalog. It takes the lowest free clusters, and the files follow in its order.
-fn Batch.write(self, file: io.File, header: Header) -> Chain {
+fn Batch.write(self, file: io.File, header: Header, catalog_clusters: Size) -> Chain {
   var records = Filler(file, header.layout), files = Filler(file, header.layout)
-  files.skip(@catalog_clusters)
+  files.skip(catalog_clusters)
   catalog.each_record(file, header, record => {
     contents = if @items.get(record.name) is some(:file(path, size)) {
       copy_in(path, size, edit files)
@@ -102,17 +112,18 @@ fn Batch.write(self, file: io.File, header: Header) -> Chain {
   })
 
   for name, item in @items {
-    if @existing.has(name) { continue }
-
-    record = match item {
-      :folder => Record { name, kind: :folder, contents: no_chain }
-      :file(path, size) => Record { name, kind: :file, contents: copy_in(path, size, edit files) }
-    }
-
-    records.add(record.encode())
+    if not @existing.has(name) { records.add(write_item(name, item, edit files).encode()) }
   }
 
   records.finish()
+}
+
+// Copies in a file's bytes, and returns the item's record.
+pub fn write_item(name: Name, item: Item, edit files: Filler) -> Record {
+  match item {
+    :folder => Record { name, kind: :folder, contents: no_chain }
+    :file(path, size) => Record { name, kind: :file, contents: copy_in(path, size, edit files) }
+  }
 }
 
 fn copy_in(path: Path, size: Int, edit filler: Filler) -> Chain {
