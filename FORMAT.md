@@ -94,6 +94,18 @@ journal has been replayed:
 Before its first step, a `put` writes the new catalog, and then its files in the catalog's order, into
 the lowest free clusters. It goes through phases 0, 1, 2 and 5, and a `remove` through 3, 4 and 5.
 
+A mirror that removes nothing is a plain `put`. Any other appends a record for each of the source's
+names to the old catalog: first the new names, and then the others in the catalog's order. They fill
+its last cluster and then the lowest free ones, and the files follow in the same order. Its first step
+writes those that share a sector with the old records, and links the last cluster to the next. The
+cursor's old catalog includes them all. It goes through phases 0, 1, 2, 4 and 5, with these differences:
+- Phase 0 links the clusters that the old catalog gained, and phase 1 reads the old catalog. In both,
+  the other place has only an offset, which is where the records of the new names end.
+- Phase 2 reads the records from before the append, and the other place starts at that offset. Where
+  their names match, it copies the appended record's first 16 bytes over the old one's, and frees the
+  old contents if they differ. It removes any other record in the place mirrored, as phase 3 would.
+- Phase 4 stops after the new names.
+
 | Phase | What it does | The other place |
 |-:|-|-|
 | 0 | Links each of the new catalog's clusters to the next free one | |

@@ -23,6 +23,11 @@ pub fn is_at_or_below(name: [u8], top: [u8]) -> Bool {
   name.starts_with(top) and (name.size == top.size or name[top.size] == '/')
 }
 
+// The same, where none stands for the whole volume.
+pub fn is_within(name: [u8], top: Name?) -> Bool {
+  if top is some(folder) { is_at_or_below(name, folder) } else { true }
+}
+
 pub fn record_size(name_size: Size) -> Size { cell_size + name_size.round_up(cell_size) }
 
 pub fn Record.encode(self) -> List<u8> {

@@ -10,6 +10,7 @@ import ./extract { extract_files }
 import ./growth
 import ./image
 import ./layout { ClusterSize }
+import ./mirror { mirror_source }
 import ./put { put_source }
 import ./remove { remove_name }
 import ./report
@@ -50,6 +51,7 @@ data CreateOptions {
 
 data PutOptions {
   name: NewPath?,  // the file's path in the volume, or the folder to put the contents in
+  mirror: Bool,    // also remove whatever the source lacks, from NAME or the whole volume
 }
 
 Command is cli.Cli
@@ -106,9 +108,15 @@ fn extract(path: Path, folder: Path) {
   extract_files(file, image.read_settled_header(file), folder)
 }
 
-fn put(path: Path, source: Path, as_name: Str?) {
+fn put(path: Path, source: Path, options: PutOptions) {
   file = image.open_to_write(path)
-  Console.print(report.summary(put_source(file, source, as_name)))
+  done = if options.mirror {
+    mirror_source(file, source, options.name)
+  } else {
+    put_source(file, source, options.name)
+  }
+
+  Console.print(report.summary(done))
 }
 
 fn remove(path: Path, name: VolumePath) {
@@ -125,7 +133,7 @@ fn run(command: Command) {
     }
     :list(file) => list(file.path())
     :extract(file, folder) => extract(file.path(), folder.path())
-    :put(file, source, options) => put(file.path(), source.path(), options.name)
+    :put(file, source, options) => put(file.path(), source.path(), options)
     :remove(file, name) => remove(file.path(), name)
   }
 }

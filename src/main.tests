@@ -379,3 +379,63 @@ test "whatever fails, a put is whole or not made, and the next command finishes 
     expect read_file("out/index.html") == "<h1>Bakery</h1>"
   })
 }
+
+test "a folder is mirrored, and then the whole site" with scenarios {
+  scenarios.run(
+    main,
+    autostart: false,
+    files: [
+      ("site/news/jan.html", "<p>January hours</p>\n"),
+      ("site/news/old/dec.html", "<p>December hours</p>\n"),
+      ("site/news/old/nov.html", "<p>November hours</p>\n"),
+      ("site/news2.txt", "not in news\n"),
+      ("latest/jan.html", "<p>January hours, changed</p>\n"),
+      ("latest/feb.html", "<p>February hours</p>\n"),
+      ("swap/img", "a file\n"),
+      ("next/about.html", ""),
+      ("next/index.html", "<p>We have moved.</p>\n"),
+      ("next/news/feb.html", "<p>February hours</p>\n"),
+    ],
+    () => {
+      write_file("site/index.html", "<p>Fresh bread daily.</p>\n".repeat(24))
+      write_file("site/img/a.svg", "<circle/>\n".repeat(60))
+      expect run_command("create disk.img --size 32K --cluster-size 512 --from site")
+        == CommandResult {}
+      expect run_command("put disk.img latest --as news --mirror")
+        == changed("1 added, 1 replaced, 2 removed", "39 clusters")
+      expect run_command("put disk.img latest/feb.html --mirror")
+        == refusal("the source is a file, and only a folder can be mirrored")
+      expect run_command("put disk.img swap --mirror")
+        == refusal("\"img\" is a folder in the volume, so a file can't be put there")
+      expect run_command("put disk.img latest/feb.html --as news/{"x".repeat(256)}")
+        is CommandResult { exit_code: 2, stdout: "", .. }
+      expect run_command("list disk.img") == CommandResult { stdout: news_mirrored }
+      expect run_command("put disk.img next --mirror")
+        == changed("1 added, 2 replaced, 3 removed", "44 clusters")
+      expect run_command("list disk.img") == CommandResult { stdout: site_mirrored }
+    },
+  )
+}
+
+const news_mirrored = """
+  47 clusters of 512 bytes, with 8-bit entries
+        folder  img
+           600  img/a.svg
+           624  index.html
+        folder  news
+            30  news/jan.html
+            12  news2.txt
+            22  news/feb.html
+  8 clusters in use
+
+  """
+
+const site_mirrored = """
+  47 clusters of 512 bytes, with 8-bit entries
+            22  index.html
+        folder  news
+            22  news/feb.html
+             0  about.html
+  3 clusters in use
+
+  """

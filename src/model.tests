@@ -32,6 +32,14 @@ pub fn after_remove(files: [File], name: Str) -> List<File> {
   files.filter(file => not "{file.name}/".starts_with("{name}/"))
 }
 
+// The new files have their paths in the volume, so they begin with `top`, if there is one.
+pub fn after_mirror(files: [File], new_files: [File], top: Str?) -> List<File> {
+  names = Set.of(after_put([], new_files).map(file => file.name))
+  prefix: Text = if top is some(folder) { "{folder}/" } else { "" }
+  after_put(files, new_files)
+    .filter(file => names.has(file.name) or not file.name.starts_with(prefix))
+}
+
 // What to build. The files take what's left once the catalog has its clusters, so late ones may be
 // cut short. Free clusters are full of junk.
 pub data Recipe {
@@ -58,9 +66,25 @@ pub data Volume {
 pub fn Volume.free(self) -> Int { @clusters - @places.size }
 
 pub fn Volume.clusters_to_put(self, new_files: [File]) -> Int {
-  catalog_size = after_put(@files, new_files).sum(file => 16 + file.name.size.round_up(16))
-  catalog_size.ceil_div(@cluster_size)
-    + new_files.sum(file => file.contents.size.ceil_div(@cluster_size))
+  @clusters_to_list(after_put(@files, new_files)) + @clusters_to_hold(new_files)
+}
+
+// As NOTES.md has it.
+pub fn Volume.clusters_to_mirror(self, new_files: [File], top: Str?) -> Int {
+  kept = after_mirror(@files, new_files, top)
+  removed = @files.filter(file => not kept.any(other => other.name == file.name))
+  counting_removed =
+    @clusters_to_list(kept) + @clusters_to_hold(new_files) - @clusters_to_hold(removed)
+  gained = @clusters_to_list(@files + after_put([], new_files)) - @clusters_to_list(@files)
+  max(counting_removed, gained + @clusters_to_hold(new_files))
+}
+
+fn Volume.clusters_to_list(self, files: [File]) -> Int {
+  files.sum(file => 16 + file.name.size.round_up(16)).ceil_div(@cluster_size)
+}
+
+fn Volume.clusters_to_hold(self, files: [File]) -> Int {
+  files.sum(file => file.contents.size.ceil_div(@cluster_size))
 }
 
 fn width_of(clusters: Int) -> Int {

@@ -8,14 +8,25 @@ import ./create { checked_name, kind_of }
 
 pub type Item = folder | file(path: Path, size: Int)
 
-pub type Refusal = holds_image
+pub type Refusal = holds_image | not_folder | empty_folder
 
 pub Refusal is Shown {
-  fn text(self) -> LogLine { "the source is the image, or holds it" }
+  fn text(self) -> LogLine {
+    match self {
+      :holds_image => "the source is the image, or holds it"
+      :not_folder => "the source is a file, and only a folder can be mirrored"
+      :empty_folder => "the source has nothing in it, so it isn't mirrored"
+    }
+  }
 }
 
 // Returns the folders that `as_name` needs, and then the rest in the order that create gives them.
-pub fn gather(source: Path, as_name: Str?, image: io.Stat) -> Map<Name, Item> {
+pub fn gather(
+  source: Path,
+  as_name: Str?,
+  image: io.Stat,
+  is_mirror: Bool = false,
+) -> Map<Name, Item> {
   claim never uses files except [files.read]
 
   stat = io.stat(source) else fail io.error(source, :missing)
@@ -24,6 +35,8 @@ pub fn gather(source: Path, as_name: Str?, image: io.Stat) -> Map<Name, Item> {
     if stat.kind is not :file or file_details.metadata(source, follow: false)?.kind == :link {
       fail create.Refusal.special_file(source.display())
     }
+
+    if is_mirror { fail Refusal.not_folder }
 
     own_name = source.name() else panic("a file's path ends in its name")
     name: Text = as_name else system.decode_file_name(own_name.bytes)
@@ -39,7 +52,9 @@ pub fn gather(source: Path, as_name: Str?, image: io.Stat) -> Map<Name, Item> {
     prefix = "{top}/"
   }
 
-  for entry in io.walk(source, _ => true) {
+  entries = io.walk(source, _ => true)
+  if is_mirror and entries.is_empty() { fail Refusal.empty_folder }
+  for entry in entries {
     items[checked_name(prefix + entry.name)] = item_of(entry, image)
   }
 

@@ -5,11 +5,11 @@
 
 import io
 import ./allocation { TableReader }
-import ./catalog { Name, cell_size, is_at_or_below }
+import ./catalog { Head, Name, Record, cell_size, is_at_or_below, is_within }
 import ./damage { Damage }
 import ./draft { Draft, Full }
 import ./entries { Chain, Entry, end_of_chain, free, no_chain }
-import ./header { Cursor, Header }
+import ./header { Cursor, Header, Mirror, Place }
 import ./places { CatalogReader, cell_offset, checked, start_of }
 
 // What a removed record has in place of its first cluster. No other record has that.
@@ -28,11 +28,13 @@ pub fn next_step(file: io.File, header: Header, start: Cursor) -> (Draft, Cursor
     draft: Draft(file),
   }
 
-  named: Name? = if start.phase is :free_removed {
-    step.records.record(start.other).0.name
-  } else {
-    none
+  named_at: Place? = match start.phase {
+    :free_removed => start.other
+    :free_replaced => start.mirror?.top
+    else => none
   }
+
+  named: Name? = if named_at is some(place) { step.records.record(place).0.name } else { none }
 
   var cursor = start
   while cursor.phase == start.phase {
@@ -53,6 +55,7 @@ fn Step.advance(edit self, cursor: Cursor, named: Name?) -> Cursor {
   match cursor.phase {
     :link_catalog => Cursor { ..cursor, phase: :link_files, next: start_of(@header.catalog) }
     :link_files => @find_unlinked(cursor)
+    :free_replaced if cursor.mirror is some(mirror) => @find_mirrored(cursor, mirror, named)
     :free_replaced => @find_replaced(cursor)
     :free_removed => @find_removed(cursor, named else panic("this phase has read its name"))
     :close_gaps => @close_gaps(cursor)
@@ -87,8 +90,11 @@ fn Step.relink_first(edit self, chain: Chain, entry: Entry, next: Entry) -> Chai
 }
 
 fn Step.find_unlinked(edit self, cursor: Cursor) -> Cursor {
-  if cursor.next.offset == @header.catalog.size {
-    (next, other) = (start_of(cursor.old_catalog), start_of(@header.catalog))
+  // A mirror's records are still at the end of the old catalog.
+  catalog = if cursor.mirror is none { @header.catalog } else { cursor.old_catalog }
+  if cursor.next.offset == catalog.size {
+    next = start_of(cursor.old_catalog)
+    other = @records.skip(start_of(catalog), cursor.other.offset)
     return Cursor { ..cursor, phase: :free_replaced, next, other }
   }
 
@@ -110,17 +116,48 @@ fn Step.find_replaced(edit self, cursor: Cursor) -> Cursor {
   Cursor { ..cursor, next, other, chain: if is_replaced { was.contents } else { no_chain } }
 }
 
-fn Step.find_removed(edit self, cursor: Cursor, named: Name) -> Cursor {
-  if cursor.next.offset == cursor.old_catalog.size {
-    start = start_of(cursor.old_catalog)
-    return Cursor { ..cursor, phase: :close_gaps, next: start, other: start }
+// The appended records end with those whose names the catalog had already, in the same order.
+fn Step.find_mirrored(edit self, cursor: Cursor, mirror: Mirror, top: Name?) -> Cursor {
+  if cursor.next.offset == mirror.appended_at { return start_closing(cursor) }
+
+  (was, next) = @records.record(cursor.next)
+  if cursor.other.offset == cursor.old_catalog.size or not @has_name(cursor.other, was.name) {
+    return if is_within(was.name, top) {
+      @remove(cursor, was, next)
+    } else {
+      Cursor { ..cursor, next }
+    }
   }
+
+  (now, other) = @records.head(cursor.other)
+  if now.contents == was.contents { return Cursor { ..cursor, next, other } }
+
+  @draft.write(cell_offset(@header.layout, cursor.next), @records.cell(cursor.other))
+  Cursor { ..cursor, next, other, chain: was.contents }
+}
+
+// One record may be compared with many, so a long name is only read if its size matches.
+fn Step.has_name(edit self, place: Place, name: Name) -> Bool {
+  Head.decode(@records.cell(place)).name_size == name.size and @records.record(place).0.name == name
+}
+
+fn Step.find_removed(edit self, cursor: Cursor, named: Name) -> Cursor {
+  if cursor.next.offset == cursor.old_catalog.size { return start_closing(cursor) }
 
   (record, next) = @records.record(cursor.next)
   if not is_at_or_below(record.name, named) { return Cursor { ..cursor, next } }
+  @remove(cursor, record, next)
+}
 
+// Marks the record that the cursor is at, and leaves its contents to be freed.
+fn Step.remove(edit self, cursor: Cursor, record: Record, next: Place) -> Cursor {
   @draft.write(cell_offset(@header.layout, cursor.next), u32(removed_mark).le_bytes())
   Cursor { ..cursor, next, chain: record.contents }
+}
+
+fn start_closing(cursor: Cursor) -> Cursor {
+  start = start_of(cursor.old_catalog)
+  Cursor { ..cursor, phase: :close_gaps, next: start, other: start }
 }
 
 fn Step.close_gaps(edit self, cursor: Cursor) -> Cursor {

@@ -69,6 +69,14 @@ pub fn carry_out(file: io.File, finished: Header, start: Cursor, first_gap: Size
   image.write_header(file, finished)
 }
 
+// The same, for an update whose first step is drafted already.
+pub fn carry_out_after(file: io.File, finished: Header, first_step: Draft, start: Cursor) {
+  claim never uses replay except [make_step]
+
+  make_step(file, finished, start, first_step.save(gaps[0]))
+  carry_out(file, finished, start, gaps[1])
+}
+
 fn make_step(file: io.File, finished: Header, cursor: Cursor, journal: Journal) {
   // Nothing is patched until a header that names the journal has been written.
   claim before replay(_, replayed) {

@@ -1,0 +1,126 @@
+// Puts a folder, and removes what it lacks, in one update. It writes the source's files into free
+// clusters, and appends their records to the catalog. The update then closes the catalog up in
+// place, so that it needs no room for a second one.
+
+import io
+import ./catalog { Name, cell_size, is_within, record_size }
+import ./create { checked_name }
+import ./damage { Damage }
+import ./draft { Draft }
+import ./entries { Chain }
+import ./filler { Filler, reserve_lowest_free }
+import ./header { Cursor, Header, Mirror, Place, sector_size }
+import ./image
+import ./places { CatalogReader, cell_offset, start_of }
+import ./put { Batch, check_room, write_item }
+import ./source { gather }
+import ./update { Summary }
+
+// What the place that's mirrored has, and the source lacks.
+data Dropped { files: Size = 0, clusters: Size = 0, record_bytes: Size = 0 }
+
+pub fn mirror_source(file: io.File, source: Path, as_name: Str?) -> Summary {
+  // It can't resize the image, or make a file outside it.
+  claim never uses files except [files.read, io.File.write_at, io.File.sync, Disk.reserve]
+
+  (header, free) = update.ready_volume(file)
+  batch = Batch(file, header, gather(source, as_name, file.stat(), is_mirror: true))
+  top: Name? = if as_name is some(name) { checked_name(name) } else { none }
+  dropped = Dropped(file, header, batch, top)
+  if dropped.record_bytes == 0 { return batch.put(file, header, free) }
+
+  (was, cluster_size) = (header.catalog, header.layout.cluster_size)
+  appended = batch.items.map((name, _) => record_size(name.size)).sum()
+  extended = Chain { ..was, size: was.size + appended }
+  kept = Chain { ..was, size: batch.catalog_size - dropped.record_bytes }
+  catalog_gain = extended.size.ceil_div(cluster_size) - was.size.ceil_div(cluster_size)
+
+  // The removed files count toward the room, but not for what's written before the update is
+  // committed. Until then it can only be undone, and they have to be whole.
+  written = catalog_gain + batch.file_clusters
+  as_put = kept.size.ceil_div(cluster_size) + batch.file_clusters
+  check_room(file, header, max(as_put - dropped.clusters, written), free)
+
+  mirror = Mirror { appended_at: was.size, top: place_of(file, header, top) }
+  last_cell = CatalogReader(file, header.layout).skip(start_of(was), was.size - cell_size)
+  image.reserve(file, header.layout.cluster_offset(last_cell.cluster), cluster_size)
+  reserve_lowest_free(file, header.layout, written)
+
+  records = write_files(file, header, batch, catalog_gain)
+  (first_step, gained) = append_records(file, header, last_cell, records)
+  finished = Header { ..header, catalog: kept }
+  update.carry_out_after(file, finished, first_step, Cursor {
+    phase: :link_catalog,
+    old_catalog: extended,
+    chain: gained,
+    other: Place { offset: batch.catalog_size },
+    mirror,
+  })
+
+  Summary { ..batch.summary(update.count_free(file, finished)), removed: dropped.files }
+}
+
+fn Dropped.new(file: io.File, header: Header, batch: Batch, top: Name?) -> Dropped {
+  var dropped = Dropped {}
+  catalog.each_record(file, header, record => {
+    if batch.items.has(record.name) or not is_within(record.name, top) { return }
+    if record.kind is :file { dropped.files += 1 }
+    dropped.clusters += record.contents.size.ceil_div(header.layout.cluster_size)
+    dropped.record_bytes += record_size(record.name.size)
+  })
+
+  dropped
+}
+
+// Finds the record of a folder that has something in it.
+fn place_of(file: io.File, header: Header, folder: Name?) -> Place? {
+  name = try folder
+  var records = CatalogReader(file, header.layout), place = start_of(header.catalog)
+  while place.offset < header.catalog.size {
+    (record, next) = records.record(place)
+    if record.name == name { return place }
+    place = next
+  }
+
+  fail Damage.bad_record
+}
+
+// Returns the records to append: those of the new names, and then the rest in the catalog's order.
+fn write_files(file: io.File, header: Header, batch: Batch, catalog_gain: Size) -> List<u8> {
+  var records = List<u8>(), files = Filler(file, header.layout)
+  files.skip(catalog_gain)
+  for name, item in batch.items {
+    if not batch.existing.has(name) { records.extend(write_item(name, item, edit files).encode()) }
+  }
+
+  for name in batch.existing {
+    item = batch.items.get(name) else panic("each existing name is an item's")
+    records.extend(write_item(name, item, edit files).encode())
+  }
+
+  records
+}
+
+// Fills the rest of the catalog's last cluster, and then the lowest free ones. Returns the step
+// that joins them to the catalog, and the clusters that it gains.
+fn append_records(
+  file: io.File,
+  header: Header,
+  last_cell: Place,
+  records: [u8],
+) -> (Draft, Chain) {
+  (layout, size) = (header.layout, header.catalog.size)
+  end = cell_offset(layout, last_cell) + cell_size
+  in_cluster = records.first_items(size.round_up(layout.cluster_size) - size)
+
+  // A torn write to the catalog's last sector could spoil its records, so that's left to the step.
+  in_sector = in_cluster.first_items(size.round_up(sector_size) - size)
+  var step = Draft(file), filler = Filler(file, layout)
+  if not in_sector.is_empty() { step.write(end, in_sector) }
+  file.write_at(end + in_sector.size, in_cluster[in_sector.size..])
+
+  filler.add(records[in_cluster.size..])
+  gained = filler.finish()
+  if gained.size > 0 { step.set_entry(layout, last_cell.cluster, gained.first) }
+  (step, gained)
+}

@@ -1,0 +1,148 @@
+import system { FakeDisk }
+import ./growth
+import ./model { File, Recipe, filled_file }
+import ./put
+import ./source
+import ./survey { survey }
+
+with Fs, Disk, FileInfo, FileControl = FakeDisk.new()
+
+fn volume() -> model.Volume { model.parse(io.read("disk")) }
+fn mirror_folder(top: Str?) -> Summary { mirror_source(image.open_to_write("disk"), "new", top) }
+
+// Returns the size that the refusal names.
+fn refused_size(top: Str?, lacking: Int) -> Size {
+  _ = mirror_folder(top) catch put.Refusal(:no_room(said, some(size))) {
+    expect said == lacking
+    return size
+  }
+
+  panic("the mirror had too few clusters")
+}
+
+fn grow_disk(size: Size) {
+  file = image.open_to_write("disk")
+  header = image.read_header(file)
+  _ = growth.carry_out(file, header, survey(file, header, size))
+}
+
+fn prefix_of(top: Str?) -> Text {
+  if top is some(folder) { "{folder}/" } else { "" }
+}
+
+// Checks a mirror against the plain reader, which also finds any cluster that's lost. If there are
+// too few, it has to be refused, and to fit once the volume has grown as it says. The files have
+// their paths in the volume. Returns how many clusters it lacked.
+fn mirror_and_check(files: [File], top: Str?) -> ignorable Int {
+  io.remove_tree("new")
+  for file in files {
+    Fs.files["new/{file.name.trim_prefix(prefix_of(top))}"] = file.contents
+  }
+
+  (original, was) = (io.read("disk"), volume())
+  lacking = max(was.clusters_to_mirror(files, top) - was.free(), 0)
+  if lacking > 0 {
+    size = refused_size(top, lacking)
+    expect io.read("disk") == original
+    grow_disk(size)
+  }
+
+  size = io.read("disk").size
+  summary = mirror_folder(top)
+  now = volume()
+  expect now.files == model.after_mirror(was.files, files, top) and io.read("disk").size == size
+
+  (old_files, new_files) = (plain_files(was.files), plain_files(now.files))
+  replaced = files.count(file => old_files.has(file.name))
+  removed = old_files.count((name, _) => not new_files.has(name))
+  expect summary == Summary { added: files.size - replaced, replaced, removed, free: now.free() }
+
+  // These are the ticket's two rules, without the model's help.
+  var expected = copy old_files
+  expected.retain((name, _) => not name.starts_with(prefix_of(top)))
+  for file in files { expected[file.name] = file.contents }
+  expect new_files == expected
+  lacking
+}
+
+fn plain_files(files: [File]) -> Map<Text, List<u8>> {
+  Map.of(files.filter(file => not file.is_folder), file => (file.name, file.contents))
+}
+
+type Sources = List<(u8, List<(u8, u16)>)> where it.size <= 4
+
+test "any folder can be mirrored in any place of any volume, if it has the clusters" (
+  spare: u8,
+  sizes: List<u16>,
+  seed: u8?,
+  are_clusters_large: Bool,
+  sources: Sources,
+) {
+  var recipe = Recipe {
+    clusters: 1,
+    cluster_size: if are_clusters_large { 2048 } else { 512 },
+    file_sizes: sizes.map(size => Int(size) % 3000),
+    folders: [3, 2],
+    scatter_seed: seed.map(number => Int(number)),
+  }
+
+  recipe.clusters = recipe.catalog_clusters() + sizes.size * 2 + spare % 64
+  Fs.files["disk"] = recipe.image()
+  for (place, picks) in sources {
+    top: Str? = ["ddd", "ddd/dd", "dd", "ddd/a/b"].get(place % 6)
+    present =
+      volume().files.filter(file => not file.is_folder and file.name.starts_with(prefix_of(top)))
+    var files = Map<Text, File>()
+    for (choice, size) in picks {
+      name: Text = present.get(Int(choice) - 5)?.name
+        else "{prefix_of(top)}{["", "dd/", "a/b/", "a."][choice % 4]}f{choice}"
+      files[name] = filled_file(name, Int(size) % 3000)
+    }
+
+    if not files.is_empty() { mirror_and_check(files.values(), top) }
+  }
+}
+
+// A volume of 60 files that have two clusters each, a third of which are in the folder ddd/dd. Its
+// catalog has 6 clusters.
+fn fill_all_but(free: Int) {
+  Fs.files["disk"] = Recipe {
+    clusters: 126 + free,
+    file_sizes: List.filled(60, 1000),
+    folders: [3, 2],
+    scatter_seed: 1,
+  }.image()
+
+  expect volume().free() == free
+}
+
+test "the removed files make room for the catalog, but never for new bytes" {
+  free = each(0..4)
+  fill_all_but(free)
+  expect mirror_and_check([filled_file("ddd/dd/a", 1025)], "ddd/dd") == 3 - free
+}
+
+test "a file or an empty folder isn't mirrored, but a folder with an empty one in it is" {
+  fill_all_but(5)
+  (original, top) = (io.read("disk"), ["ddd", "absent"].get(each(0..3)))
+  Fs.files["page"] = []
+  io.make_folders("new")
+  expect mirror_source(image.open_to_write("disk"), "page", top) fails source.Refusal.not_folder
+  expect mirror_folder(top) fails source.Refusal.empty_folder
+  expect io.read("disk") == original
+
+  io.make_folders("new/drafts")
+  expect mirror_folder(none) == Summary { removed: 60, free: 130 }
+  expect volume().files == [File { name: "drafts", is_folder: true }]
+}
+
+test "a file and a folder can't take each other's place in a mirror" {
+  fill_all_but(5)
+  original = io.read("disk")
+  Fs.files["new/dd"] = []
+  expect mirror_folder("ddd") fails put.Refusal.is_folder("ddd/dd")
+  expect mirror_folder(each("0", "0/a")) fails put.Refusal.is_file("0")
+  Fs.files["new/0/a"] = []
+  expect mirror_folder(none) fails put.Refusal.is_file("0")
+  expect io.read("disk") == original
+}
