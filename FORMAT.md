@@ -96,7 +96,8 @@ the lowest free clusters. It goes through phases 0, 1, 2 and 5, and a `remove` t
 
 A mirror that removes nothing is a plain `put`. Any other appends a record for each of the source's
 names to the old catalog: first the new names, and then the others in the catalog's order. They fill
-its last cluster and then the lowest free ones, and the files follow in the same order. Its first step
+its last cluster and then the lowest free ones, and the files follow in the same order. A file whose
+bytes are unchanged isn't copied, and its record has the old contents. Its first step
 writes those that share a sector with the old records, and links the last cluster to the next. The
 cursor's old catalog includes them all. It goes through phases 0, 1, 2, 4 and 5, with these differences:
 - Phase 0 links the clusters that the old catalog gained, and phase 1 reads the old catalog. In both,

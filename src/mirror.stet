@@ -1,9 +1,10 @@
-// Puts a folder, and removes what it lacks, in one update. It writes the source's files into free
-// clusters, and appends their records to the catalog. The update then closes the catalog up in
-// place, so that it needs no room for a second one.
+// Puts a folder, and removes what it lacks, in one update. So as to need little room, it writes
+// only the new and changed files into free clusters, and appends the source's records to the
+// catalog. The update then closes the catalog up in place.
 
 import io
-import ./catalog { Name, cell_size, is_within, record_size }
+import ./allocation { TableReader }
+import ./catalog { Name, Record, cell_size, is_within, record_size }
 import ./create { checked_name }
 import ./damage { Damage }
 import ./draft { Draft }
@@ -37,7 +38,9 @@ pub fn mirror_source(file: io.File, source: Path, as_name: Str?) -> Summary {
 
   // The removed files count toward the room, but not for what's written before the update is
   // committed. Until then it can only be undone, and they have to be whole.
-  written = catalog_gain + batch.file_clusters
+  unchanged = unchanged_files(file, header, batch)
+  not_copied = unchanged.map((_, contents) => contents.size.ceil_div(cluster_size)).sum()
+  written = catalog_gain + batch.file_clusters - not_copied
   as_put = kept.size.ceil_div(cluster_size) + batch.file_clusters
   check_room(file, header, max(as_put - dropped.clusters, written), free)
 
@@ -46,7 +49,7 @@ pub fn mirror_source(file: io.File, source: Path, as_name: Str?) -> Summary {
   image.reserve(file, header.layout.cluster_offset(last_cell.cluster), cluster_size)
   reserve_lowest_free(file, header.layout, written)
 
-  records = write_files(file, header, batch, catalog_gain)
+  records = write_files(file, header, batch, unchanged, catalog_gain)
   (first_step, gained) = append_records(file, header, last_cell, records)
   finished = Header { ..header, catalog: kept }
   update.carry_out_after(file, finished, first_step, Cursor {
@@ -72,6 +75,34 @@ fn Dropped.new(file: io.File, header: Header, batch: Batch, top: Name?) -> Dropp
   dropped
 }
 
+// Returns the contents of each file that has its source's bytes already.
+fn unchanged_files(file: io.File, header: Header, batch: Batch) -> Map<Name, Chain> {
+  var unchanged = Map<Name, Chain>(), links = TableReader(file, header.layout)
+  catalog.each_record(file, header, record => {
+    some(:file(path, size)) = batch.items.get(record.name) else return
+    if size == record.contents.size
+        and has_bytes(io.open(path), file, edit links, record.contents) {
+      unchanged[record.name] = record.contents
+    }
+  })
+
+  unchanged
+}
+
+fn has_bytes(source: io.File, file: io.File, edit links: TableReader, contents: Chain) -> Bool {
+  layout = links.layout
+  source.fail_if_changed(() => {
+    var is_same = source.size() == contents.size, compared = 0
+    links.each_run(contents, image.buffer_size, (first, size) => {
+      is_same = is_same
+        and source.read_exact(compared, size) == file.read_exact(layout.cluster_offset(first), size)
+      compared += size
+    })
+
+    is_same
+  })
+}
+
 // Finds the record of a folder that has something in it.
 fn place_of(file: io.File, header: Header, folder: Name?) -> Place? {
   name = try folder
@@ -86,7 +117,13 @@ fn place_of(file: io.File, header: Header, folder: Name?) -> Place? {
 }
 
 // Returns the records to append: those of the new names, and then the rest in the catalog's order.
-fn write_files(file: io.File, header: Header, batch: Batch, catalog_gain: Size) -> List<u8> {
+fn write_files(
+  file: io.File,
+  header: Header,
+  batch: Batch,
+  unchanged: Map<Name, Chain>,
+  catalog_gain: Size,
+) -> List<u8> {
   var records = List<u8>(), files = Filler(file, header.layout)
   files.skip(catalog_gain)
   for name, item in batch.items {
@@ -95,7 +132,12 @@ fn write_files(file: io.File, header: Header, batch: Batch, catalog_gain: Size) 
 
   for name in batch.existing {
     item = batch.items.get(name) else panic("each existing name is an item's")
-    records.extend(write_item(name, item, edit files).encode())
+    record = match unchanged.get(name) {
+      some(contents) => Record { name, kind: :file, contents }
+      none => write_item(name, item, edit files)
+    }
+
+    records.extend(record.encode())
   }
 
   records

@@ -96,7 +96,8 @@ test "any folder can be mirrored in any place of any volume, if it has the clust
     for (choice, size) in picks {
       name: Text = present.get(Int(choice) - 5)?.name
         else "{prefix_of(top)}{["", "dd/", "a/b/", "a."][choice % 4]}f{choice}"
-      files[name] = filled_file(name, Int(size) % 3000)
+      same = present.first_where(file => file.name == name and size % 2 == 0)
+      files[name] = same else filled_file(name, Int(size) % 3000)
     }
 
     if not files.is_empty() { mirror_and_check(files.values(), top) }
@@ -120,6 +121,34 @@ test "the removed files make room for the catalog, but never for new bytes" {
   free = each(0..4)
   fill_all_but(free)
   expect mirror_and_check([filled_file("ddd/dd/a", 1025)], "ddd/dd") == 3 - free
+}
+
+test "a volume with no free cluster is cleared out, if the files that stay are unchanged" {
+  fill_all_but(0)
+  expect mirror_and_check(volume().files.filter(file => file.name == "0"), none) == 0
+  expect volume().files.size == 1
+
+  // With nothing to remove, it needs what a put does.
+  fill_all_but(0)
+  expect mirror_and_check(volume().files.filter(file => not file.is_folder), none) == 126
+}
+
+test "a file that differs in one byte is copied, wherever that is and however the file lies" {
+  (size, seed) = (600_000, [7].get(each(0, 1)))
+  Fs.files["disk"] = Recipe { clusters: 2400, file_sizes: [size, 9], scatter_seed: seed }.image()
+  var file = copy volume().files[0]
+  file.contents[each(0, 512, image.buffer_size, size - 1)] ^= 1
+  mirror_and_check([file], none)
+}
+
+test "a source whose size has changed since it was counted isn't taken as unchanged" {
+  Fs.files["disk"] = Recipe { clusters: 20, file_sizes: [4] }.image()
+  file = io.open("disk")
+  (bytes, extra) = (volume().files[0].contents + [u8(0)], each(-1, 0, 1))
+  Fs.files["page"] = bytes[..4 + extra]
+  var links = TableReader(file, image.read_header(file).layout)
+  contents = Chain { first: volume().places[1].0, size: 4 }
+  expect has_bytes(io.open("page"), file, edit links, contents) == (extra == 0)
 }
 
 test "a file or an empty folder isn't mirrored, but a folder with an empty one in it is" {

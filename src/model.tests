@@ -76,7 +76,7 @@ pub fn Volume.clusters_to_mirror(self, new_files: [File], top: Str?) -> Int {
   counting_removed =
     @clusters_to_list(kept) + @clusters_to_hold(new_files) - @clusters_to_hold(removed)
   gained = @clusters_to_list(@files + after_put([], new_files)) - @clusters_to_list(@files)
-  max(counting_removed, gained + @clusters_to_hold(new_files))
+  max(counting_removed, gained + @clusters_to_hold(new_files.filter(file => not @files.has(file))))
 }
 
 fn Volume.clusters_to_list(self, files: [File]) -> Int {
