@@ -147,6 +147,7 @@ test "each command that reads a volume fails if list finds it damaged" (
 ) with scenarios {
   with_tool(() => {
     write_file("disk", model.with_stray_links([stray]))
+    write_file("small/empty", "")
     listed = run_command("list disk")
     result = run_command(
       each(
@@ -155,6 +156,7 @@ test "each command that reads a volume fails if list finds it damaged" (
         "grow disk --size 1M",
         "remove disk 0",
         "put disk site/empty",
+        "put disk small --mirror",
       )
     )
     expect (result.exit_code, result.stderr) == (listed.exit_code, listed.stderr)
@@ -204,6 +206,7 @@ table Concurrent | arguments: Str {
   remove_inside  | "remove disk img/bun.svg"
   put            | "put disk site/index.html --as img/new.html"
   put_folder     | "put disk site"
+  mirror         | "put disk site/img --mirror"
 }
 
 test "two commands at once act as if one ran after the other" (
@@ -439,3 +442,29 @@ const site_mirrored = """
   3 clusters in use
 
   """
+
+test "whatever fails, a mirror is whole or not made, and is finished without its source"
+    with scenarios {
+  with_tool(() => {
+    _ = run_command(create_site)
+    write_file("new/index.html", "<h1>Bakery</h1>")
+    write_file("new/menu.html", photo_text())
+    var exit_code = 1
+    simulate(() => { exit_code = run_command("put disk new --mirror").exit_code })
+
+    write_file("new/menu.html", "")
+    expect run_command("remove disk absent") == refusal("\"absent\" isn't in the volume")
+    listed = run_command("list disk")
+    if exit_code != 0 and not listed.stdout.contains("menu.html") {
+      expect_site_intact()
+      return
+    }
+
+    expect listed.stdout.ends_with(
+      "entries\n          15  index.html\n        3889  menu.html\n10 clusters in use\n"
+    )
+    expect run_command("extract disk out") == CommandResult {}
+    expect read_file("out/index.html") == "<h1>Bakery</h1>"
+    expect read_file("out/menu.html") == photo_text()
+  })
+}

@@ -5,6 +5,7 @@ import system { FakeDisk }
 import ./create { create_volume }
 import ./growth { carry_out }
 import ./image
+import ./mirror { mirror_source }
 import ./model { File }
 import ./put { put_source }
 import ./remove { remove_name }
@@ -14,10 +15,10 @@ import ./update
 with Fs, Disk, FileInfo, FileControl = FakeDisk.new()
 
 // Returns the files that it holds.
-fn create_disk(disk_size: Size, file_size: Size) -> List<File> {
+fn create_disk(disk_size: Size, file_size: Size, cluster_size: Size = 512) -> List<File> {
   contents = List.filled_by(file_size, at => u8(at % 251 + 1))
   Fs.files["site/orders.txt"] = contents
-  create_volume("disk", disk_size, 512, "site")
+  create_volume("disk", disk_size, cluster_size, "site")
   [File { name: "orders.txt", contents }]
 }
 
@@ -115,6 +116,40 @@ test "a put into holes outlasts a restart, whichever write or sync failed at fir
         Disk.free_bytes = 0
       } else if files_on_disk() != files {
         _ = put_source(image.open_to_write("disk"), "photo", none)
+      }
+
+      _ = update.finish_interrupted(image.open_to_write("disk"))
+      Disk.restart(0)
+      _ = update.finish_interrupted(image.open_to_write("disk"))
+      expect files_on_disk() == files
+    }
+
+    changes += 1
+  }
+}
+
+// The catalog's cluster is mostly a hole, and the appended records run on into it.
+test "a mirror into holes does too" {
+  set_time_limit(120s)
+  names = List.filled_by(20, index => "{index.zero_pad(2)}".pad_end(250, 'n'))
+  files = names.map(name => model.filled_file(name, if name == names[0] { 20_000 } else { 0 }))
+  var changes = 0
+  loop {
+    with Fs, Disk, FileInfo, FileControl = FakeDisk.new() {
+      _ = create_disk(200 << 10, 600, cluster_size: 16_384)
+      for file in files { Fs.files["new/{file.name}"] = file.contents }
+      Fs.failing_changes = [changes]
+      _ = mirror_source(image.open_to_write("disk"), "new", none) catch io.Error(_) {}
+      if not Fs.failing_changes.is_empty() {
+        expect changes > 30
+        return
+      }
+
+      if image.read_header(io.open("disk")).update is not none {
+        io.remove_tree("new")
+        Disk.free_bytes = 0
+      } else if files_on_disk() != files {
+        _ = mirror_source(image.open_to_write("disk"), "new", none)
       }
 
       _ = update.finish_interrupted(image.open_to_write("disk"))

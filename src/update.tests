@@ -1,6 +1,7 @@
 // Interrupts updates at each of their writes.
 import system { FakeDisk }
 import ./growth
+import ./mirror { mirror_source }
 import ./model { File, Recipe, filled_file }
 import ./put { put_source }
 import ./remove { remove_name }
@@ -8,7 +9,7 @@ import ./survey { survey }
 
 with Fs, Disk, FileInfo, FileControl = FakeDisk.new()
 
-type Command = remove(Text) | put(List<File>)
+type Command = remove(Text) | put(List<File>) | mirror(List<File>, top: Text?)
 
 fn Command.run(self) {
   file = image.open_to_write("disk")
@@ -17,6 +18,10 @@ fn Command.run(self) {
     :put(files) => {
       for source in files { Fs.files["new/{source.name}"] = source.contents }
       put_source(file, "new", none)
+    }
+    :mirror(files, top) => {
+      for source in files { Fs.files["new/{source.name}"] = source.contents }
+      mirror_source(file, if top is some(folder) { "new/{folder}" } else { "new" }, top)
     }
   }
 }
@@ -53,6 +58,7 @@ fn Trial.new(recipe: Recipe, command: Command) -> Trial {
   expected = match command {
     :remove(name) => model.after_remove(was, name)
     :put(files) => model.after_put(was, files)
+    :mirror(files, top) => model.after_mirror(was, files, top)
   }
 
   with Fs, Disk, FileInfo, FileControl = disk_with(original) {
@@ -95,12 +101,18 @@ fn each_fault() -> Fault {
   each(Fault.power_cut(0), :power_cut(1), :power_cut(2), :failed_write)
 }
 
-// The catalog has two clusters. A remove has none free, and a put has just enough.
+// The catalog has two clusters. A remove has none free, and the others have just enough.
 fn small_trial() -> Trial {
   recipe = Recipe { clusters: 6, file_sizes: [700, 0, 300, 9], folders: [140], scatter_seed: 2 }
   files = [filled_file("0", 600), filled_file("a/b", 1)]
-  command = each(Command.remove("0"), :remove("d".repeat(140)), :put(files))
-  Trial(Recipe { ..recipe, clusters: if command is :put(_) { 11 } else { 6 } }, command)
+  (command, clusters) = each(
+    (Command.remove("0"), 6),
+    (Command.remove("d".repeat(140)), 6),
+    (Command.put(files), 11),
+    (Command.mirror(files, none), 9),
+  )
+
+  Trial(Recipe { ..recipe, clusters }, command)
 }
 
 // Steps stop partway through chains and records, since those span more sectors than a step holds.
@@ -113,15 +125,50 @@ fn large_trial() -> Trial {
   )
 }
 
-test "the power can fail at any write of a long update, and so can the write" {
-  set_time_limit(120s)
-  (trial, fault) = (large_trial(), each(Fault.power_cut(1), :failed_write))
-  for changes in 0..trial.changes {
-    with Fs, Disk, FileInfo, FileControl = disk_with(trial.original) {
-      with_fault(fault, changes, () => trial.command.run())
-      trial.expect_recovery()
+fn Trial.strike_each_write(self, fault: Fault) {
+  for changes in 0..@changes {
+    with Fs, Disk, FileInfo, FileControl = disk_with(@original) {
+      with_fault(fault, changes, () => @command.run())
+      @expect_recovery()
     }
   }
+}
+
+test "the power can fail at any write of a long update, and so can the write" {
+  set_time_limit(120s)
+  large_trial().strike_each_write(each(Fault.power_cut(1), :failed_write))
+}
+
+// The appended records share a sector with the old ones, fill another, and need a new cluster. No
+// other cluster is free, so the mirror only fits by counting the removed files.
+test "the same holds for a mirror of a folder in a volume that has only just enough room" {
+  set_time_limit(120s)
+  recipe = Recipe {
+    clusters: 14,
+    cluster_size: 1024,
+    file_sizes: [9, 700, 9, 2000, 9, 3000, 9, 0],
+    folders: [3],
+    scatter_seed: 5,
+  }
+
+  was = model.parse(recipe.image())
+  pages = was.files.filter(file => file.name.starts_with("ddd/"))
+  files = [pages[0], filled_file(pages[1].name, 600), filled_file("ddd/{"n".repeat(250)}/a", 1)]
+  expect was.free() == was.clusters_to_mirror(files, "ddd") < was.clusters_to_put(files)
+  Trial(recipe, :mirror(files, "ddd")).strike_each_write(each_fault())
+}
+
+test "and for a mirror whose catalog takes several steps to change, and to close up" {
+  set_time_limit(120s)
+  recipe = Recipe { clusters: 190, file_sizes: List.filled(150, 9), scatter_seed: 3 }
+  var files = [filled_file("a", 1100)].map(file => file)
+  for index, file in model.parse(recipe.image()).files {
+    if index % 4 > 0 {
+      files.push(if index % 4 == 1 { file } else { filled_file(file.name, 0) })
+    }
+  }
+
+  Trial(recipe, :mirror(files, none)).strike_each_write(each(Fault.power_cut(1), :failed_write))
 }
 
 test "a second fault can strike at any write of the recovery" {
