@@ -108,4 +108,18 @@ fn main() {
   if listing(program).lines() != lines[1..files] + [lines[0], lines[files]] {
     fail error.other("removing a page and putting it back changed the other files")
   }
+
+  // One folder is enough here, since freeing all these scattered clusters takes minutes of syncs.
+  io.make_folders("site")
+  for name in ["kept", "dropped"] { io.copy_file("page", "site/{name}") }
+  _ = run_in_little_memory("time -f %M -o peak_kb {any_argument(program)} put disk site --as news")
+  io.remove("site/dropped")
+  _ = run_in_little_memory(
+    "time -f %M -o peak_kb {any_argument(program)} put disk site --as news --mirror"
+  )
+  added: List<Text> = ["      folder  news", "        6144  news/kept"]
+  if listing(program).lines()[..files + 2].join("\n")
+      != "{lines[1..files].join("\n")}\n{lines[0]}\n{added.join("\n")}" {
+    fail error.other("a mirror of one folder changed the other files")
+  }
 }

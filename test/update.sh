@@ -1,5 +1,5 @@
 #!/bin/sh
-# Puts and removes real files, with kills along the way, and checks the memory that it takes.
+# Puts, mirrors and removes real files, with kills along the way, and checks the memory that it takes.
 # It needs GNU time. The folder `site` is kept as the volume should be.
 set -eu
 
@@ -96,6 +96,8 @@ seq 2 3000000 > changed/orders.txt
 kill_repeatedly put disk changed/orders.txt
 rm changed/orders.txt
 kill_repeatedly remove disk orders.txt
+seq 2 3000000 > changed/sales.txt
+kill_repeatedly put disk changed --mirror
 
 # A record for each of these would take more memory than is allowed.
 mkdir pages
@@ -104,4 +106,13 @@ mkdir pages
 in_little_memory put disk site/index.html
 in_little_memory remove disk pages
 grep -qx 'files:     0 added, 0 replaced, 50,000 removed' log
+expect_site site
+
+# The volume has too few free clusters for a second copy of the orders, and needs none.
+"$PROGRAM" put disk pages --as pages > log
+"$PROGRAM" put disk changed --as old > log
+"$PROGRAM" put disk site/orders.txt --as old/orders.txt > log
+expect_refusal 'the volume lacks' put disk site
+in_little_memory put disk site --mirror
+grep -qx 'files:     0 added, 3 replaced, 50,004 removed' log
 expect_site site
