@@ -25,7 +25,14 @@ pub fn is_at_or_below(name: [u8], top: [u8]) -> Bool {
 
 // The same, where none stands for the whole volume.
 pub fn is_within(name: [u8], top: Name?) -> Bool {
+  claim result == (top is none or top is some(folder) and is_path_in(name, folder))
+
   if top is some(folder) { is_at_or_below(name, folder) } else { true }
+}
+
+// For claims: news2.txt isn't in news.
+pub spec fn is_path_in(name: [u8], folder: [u8]) -> Bool {
+  name == folder or (folder + ['/']).is_prefix_of(name)
 }
 
 pub fn record_size(name_size: Size) -> Size { cell_size + name_size.round_up(cell_size) }

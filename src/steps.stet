@@ -5,7 +5,7 @@
 
 import io
 import ./allocation { TableReader }
-import ./catalog { Head, Name, Record, cell_size, is_at_or_below, is_within }
+import ./catalog { Head, Name, Record, cell_size, is_at_or_below, is_path_in, is_within }
 import ./damage { Damage }
 import ./draft { Draft, Full }
 import ./entries { Chain, Entry, end_of_chain, free, no_chain }
@@ -118,6 +118,11 @@ fn Step.find_replaced(edit self, cursor: Cursor) -> Cursor {
 
 // The appended records end with those whose names the catalog had already, in the same order.
 fn Step.find_mirrored(edit self, cursor: Cursor, mirror: Mirror, top: Name?) -> Cursor {
+  // It never removes a name outside the folder that's mirrored.
+  claim before Step.remove(_, _, removed, _) {
+    if top is some(folder) { is_path_in(removed.name, folder) }
+  }
+
   if cursor.next.offset == mirror.appended_at { return start_closing(cursor) }
 
   (was, next) = @records.record(cursor.next)

@@ -71,6 +71,9 @@ pub fn carry_out(file: io.File, finished: Header, start: Cursor, first_gap: Size
 
 // The same, for an update whose first step is drafted already.
 pub fn carry_out_after(file: io.File, finished: Header, first_step: Draft, start: Cursor) {
+  // The next journal doesn't go where this one is.
+  claim before carry_out(_, _, _, next_gap) { last Draft.save(_, at) returned _ and at != next_gap }
+
   claim never uses replay except [make_step]
 
   make_step(file, finished, start, first_step.save(gaps[0]))
