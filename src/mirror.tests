@@ -175,3 +175,15 @@ test "a file and a folder can't take each other's place in a mirror" {
   expect mirror_folder(none) fails put.Refusal.is_file("0")
   expect io.read("disk") == original
 }
+
+// The simulated disk's torn writes don't show this, but a real one's could.
+test "appending writes to no sector that has a record already" {
+  Fs.files["disk"] = Recipe { clusters: 9, cluster_size: 1024, file_sizes: [1, 1] }.image()
+  (original, file) = (io.read("disk"), image.open_to_write("disk"))
+  header = image.read_header(file)
+  last_cell = Place { cluster: header.catalog.first, offset: header.catalog.size - cell_size }
+  _ = append_records(file, header, last_cell, List.filled(2000, u8(1)))
+
+  end = volume().places[0].1 + sector_size
+  expect io.read("disk")[..end] == original[..end]
+}
