@@ -40,6 +40,12 @@ is replaced and keeps its place in `list`, and new names come last. It refuses t
 folder or the reverse, and refuses links, devices, paths over 65,535 bytes and the image itself. If it
 lacks clusters, it names a `--size` to grow to.
 
+`put IMAGE SOURCE [--as NAME] --mirror` puts a folder, and also removes every file and folder that it
+lacks, from the folder NAME or else from the whole volume. It refuses a file or an empty folder. The
+removed files' clusters count toward the room that it needs, except for new and changed files and a
+record for each of the source's names. Those need room that's free already, so that an interrupted
+mirror can be undone. If it lacks that, grow the volume, or `remove` the largest old files first.
+
 `remove IMAGE NAME` removes a file, or a folder with all that's in it, even if no cluster is free.
 NAME is a path from the volume's top, with no empty, `.` or `..` part. After `--as`, no part can be
 longer than 255 bytes, since most hosts couldn't extract it.
@@ -63,12 +69,15 @@ Growing took about 1.2 MB of memory at every size, up to the format's limit of 4
 `put` writes its files and a new catalog into free clusters, where they change nothing. Then it links
 them and frees what they replace, in small steps whose journals fit beside the headers. `remove` frees
 its files and closes up the catalog in the same way. Start reading at src/update.stet and src/steps.stet.
+A mirror that removes anything (src/mirror.stet) copies only the files that differ, appends the source's
+records to the catalog, and closes that up as `remove` does.
 
 A step rewrites 3 KB and takes three syncs, so a large change is as slow as the disk's syncs. In
 512-byte clusters, putting or removing 1 GB takes about 8,000 of them, and removing the first of
 200,000 files about 9,000. Each took 3 s or less, in under 2 MB of memory, where a sync takes 0.1 ms.
 Putting those 200,000 files took 3 s and 70 MB. Both commands check the whole volume before and after,
-which takes 12 s at the format's limit.
+which takes 12 s at the format's limit. Mirroring the 200,000 files took 4 s if none had changed and
+8 s if all had, in under 90 MB. Freeing 1.8 million clusters that were wholly scattered took 3 minutes.
 
 ## Limits
 - `grow` refuses a size whose added space has no room for its journal, even if a smaller one works. A
@@ -109,11 +118,13 @@ Of what's written, each step by itself:
   and is written to both of its places.
 - `preview` only reads and locks. The compiler checks this one.
 
-Of `put` and `remove`:
+Of `put`, with or without `--mirror`, and `remove`:
 - They never call for the image to be resized, and create no file. The compiler checks this one.
 - The search for clusters to fill finds only free ones, in order, and passes over none.
 - A step is only replayed after a header that names its journal has been written. Within a run of
   steps, the next journal never starts in that one's place. What's said of replay above holds here too.
+- A mirror's step only marks a record as removed if its path lies in the folder that the step was given.
+  That it's given the right folder, and changes nothing else outside it, is only tested.
 - A `--size` is only named if a preview of it chose a plan that adds the clusters asked for. That rule
   is checked on every call.
 
@@ -143,11 +154,14 @@ The claims about an image's contents suppose that nobody else changes it while i
   `put` needs just the clusters that it should. No proof covers what a step changes, that its journal
   fits, or where the files' bytes are written. The plain reader checks generated and fragmented
   volumes, with growths in between, and the size that's named is grown to and tried.
+- That a mirror leaves just the source's names and bytes, keeps every file outside NAME, and needs the
+  clusters that NOTES.md says. It's checked in the same way, and on a volume with no free cluster.
 - That they happen wholly or not at all. Small and long ones get a failure and a torn power cut at each
-  write. Small ones also get a kill, and a second fault at each write of the recovery. A put into a
-  sparse image gets a failure at each write, and a host that fills up. Pairs of commands are run at once.
-- test/update.sh kills the real `put` and `remove`, and holds them to 3 MB of memory with a 22 MB file
-  and a folder of 50,000 names. test/memory.stet does the same for memory on its volume.
+  write. Small ones also get a kill, and a second fault at each write of the recovery. A put or a
+  mirror into a sparse image gets a failure at each write, and a host that fills up. Pairs of commands
+  are run at once.
+- test/update.sh kills the real `put`, mirror and `remove`, and holds them to 3 MB of memory with a 22 MB
+  file and a folder of 50,000 names. test/memory.stet does the same for memory on its volume.
 - `create`, `list`, `extract`, and the refusal of damaged images. A small volume is tried with each of
   its links leading to each of its clusters.
 
