@@ -90,45 +90,54 @@ which takes 12 s at the format's limit. Mirroring the 200,000 files took 4 s if 
   cutting the image and extending it. So the disk has to be a file, and not a device.
 
 ## What's proved
-Of a plan:
-- Entries widen exactly when the new cluster count is too large for the old width.
-- A plan fits on its disk, and gives each cluster a place of its own. That's its old place, unless
-  the new table covers it. Then it's clear of the old volume, the new table and the journal's space.
-- Renumbering has a plan whenever a larger volume fits, and gets as many clusters as any that fits
-  without shrinking the table. Evacuating keeps the number of each cluster that stays. It has a plan
-  whenever the disk can be filled by retiring a number for each cluster that the table gains, and
-  gets as many clusters as that allows. Either may still be refused for want of room for its journal.
-- Of the plans whose journals were found to fit, the one with the lower estimated cost is chosen,
-  and the header is switched to that plan's layout and catalog.
-- The preview's count of moves is the number of clusters in use that the new table covers.
+The proofs cover single steps. That the steps add up, so that every file keeps its name and bytes even
+after an interruption, is only tested. What's proved of an image's contents supposes that nobody else
+changes it while it's being read.
 
-Of what's written, each step by itself:
-- Growth copies the bytes of each displaced cluster in use to its planned place, and copies no other.
-  A resumed run starts where it finds that the last one got to, and counts those before as moved.
-- Each table page that's patched holds just the planned links. A page is only passed over if the old
-  table has those already, or if it's all free and lies past the old volume.
-- Each patch to the catalog relinks its records' first clusters, changes no other byte, and goes
-  where its cluster ends up. A cluster is only passed over if none of that changes it.
-- A patch is encoded in the journal as FORMAT.md says. Replay makes all of a journal's patches in
-  order, and only after a header that names it has been written. It can't overwrite a header or the
-  journal, and the journal is only forgotten once it has been replayed.
-- Moving the clusters and saving the journal never overwrite or cut off the old table or clusters.
-  Nor does calling a growth off cut into them.
-- A table entry reads back as it was stored, and changes no other. A header decodes as it was encoded,
-  and is written to both of its places.
+Of the plan for a growth:
+- Entries widen exactly when the new cluster count is too large for the old width.
+- A plan fits on its disk, and gives each cluster a place of its own. Only those that the new table
+  covers get a new place, which is clear of the old volume, the new table and the journal.
+- Renumbering has a plan whenever a larger volume fits, and gets the most clusters that fit without
+  shrinking the table.
+- Evacuating keeps the number of each cluster that stays. It has a plan whenever a larger volume can
+  fill the disk that way, and gets the most clusters that way allows.
+- Either plan may be refused for want of room for its journal. Of those that are left, the one with the
+  lower estimated cost is chosen, and the new header describes that one.
+- The preview's count of moves is the number of clusters in use that the new table covers.
 - `preview` only reads and locks. The compiler checks this one.
 
-Of `put`, with or without `--mirror`, and `remove`:
-- They never call for the image to be resized, and create no file. The compiler checks this one.
-- The search for clusters to fill finds only free ones, in order, and passes over none.
-- A step is only replayed after a header that names its journal has been written. Within a run of
-  steps, the next journal never starts in that one's place. What's said of replay above holds here too.
-- A mirror's step only marks a record as removed if its path lies in the folder that the step was given.
-  That it's given the right folder, and changes nothing else outside it, is only tested.
-- A `--size` is only named if a preview of it chose a plan that adds the clusters asked for. That rule
-  is checked on every call.
+Of carrying a growth out:
+- Each displaced cluster in use is copied to its planned place, and no other is. A resumed run skips
+  those that it takes to be copied already, and still counts them.
+- Moving the clusters and saving the journal never overwrite or cut off the old table or clusters.
+  Nor does calling a growth off cut into them.
+- The patches worked out for the table hold just the planned links, and none that's needed is left out.
+  This supposes that the added space has been zeroed.
+- The patches worked out for the catalog point each record at its first cluster's new number. They
+  change nothing else, each goes to the right place, and none that's needed is left out.
 
-The claims about an image's contents suppose that nobody else changes it while it's being read.
+Of journals and headers, in a growth, a `put` or a `remove`:
+- A patch is encoded as FORMAT.md says.
+- A journal is only replayed after a header that names it has been written.
+- A replay that succeeds has made all of its journal's patches, in order. No replay can overwrite a
+  header or its own journal.
+- A header decodes as it was encoded, and is written to both of its places.
+- A growth's last stage replays its journal before it clears it from the header. It's only tested that
+  a resumed growth goes to that stage, and that `put` and `remove` replay every journal that they save.
+
+Of `put`, with or without `--mirror`, and `remove`:
+- Once the image is open, they create no file and never ask the host to resize one. The compiler checks
+  this one. That no write lands past the image's end, and so enlarges it, is only tested.
+- The search for clusters to fill finds only free ones, in order, and misses none. That the files are
+  written into those is only tested.
+- A step's journal never starts where the previous step's does. For the first step after an
+  interruption, that's only tested.
+- A mirror's step only marks a name as removed if it's in the folder that the step was given. It's only
+  tested that this is the `--as` folder, that the source lacks the name, and that nothing else outside
+  the folder changes.
+- A refusal only names a `--size` whose preview adds the clusters that were found to be lacking. That
+  rule is checked on every call. Counting them is only tested.
 
 ## What's only tested
 - That the steps add up, so that every file keeps its name and bytes. No proof covers passing the
@@ -151,9 +160,9 @@ The claims about an image's contents suppose that nobody else changes it while i
   and is skipped on a host that can't make a sparse file of 3 TB.
 - The size that an image is left with, when another is chosen or it's cut short between runs.
 - That `put` and `remove` leave the right files, in the right order, with no cluster lost, and that
-  `put` needs just the clusters that it should. No proof covers what a step changes, that its journal
-  fits, or where the files' bytes are written. The plain reader checks generated and fragmented
-  volumes, with growths in between, and the size that's named is grown to and tried.
+  `put` needs just the clusters that it should. No proof covers what a step changes in the table or
+  the catalog, or that its journal fits. The plain reader checks generated and fragmented volumes,
+  with growths in between, and the size that's named is grown to and tried.
 - That a mirror leaves just the source's names and bytes, keeps every file outside NAME, and needs the
   clusters that NOTES.md says. It's checked in the same way, and on a volume with no free cluster.
 - That they happen wholly or not at all. Small and long ones get a failure and a torn power cut at each
