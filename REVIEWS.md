@@ -86,3 +86,58 @@ I planted six slips in a copy, and all 115 claims were still proved. I didn't ru
 
 README.md's wording ruled out the first and the third, and could be read to rule out the rest. The next
 commit corrects it.
+
+## 2027-01-08, a second review, at 154c01e
+I looked where the review above didn't, and found no new bug. The code hasn't changed since, so its two
+bugs are still open.
+
+### For the owner to decide
+README.md or NOTES.md names these gaps, and the list above doesn't have them. I tried each.
+- **On a disk with 4K sectors, a torn write can lose files that weren't being changed.** README.md
+  supposes 512-byte sectors, but many disks have 4K ones. I made a 16M volume of 600 pages, and put one
+  small file. At each of its 18 writes in turn, I killed it and filled that write's 4K block with junk.
+  - Six of them left a volume that `grow` couldn't repair and `extract` failed on, with clusters of
+    4096 bytes or of 512.
+  - With 512-byte clusters, one more spoiled six other pages, and `extract` exited with 0.
+- **One broken link keeps `extract` from every later file.** In a volume of 100 pages, I zeroed the
+  first page's table entry (byte 8193 of a 1M image). `extract` copied that page and none of the 99
+  sound ones, and didn't name it. `remove` and a mirror both refuse the volume, so nothing can mend it.
+- **Modes aren't kept.** A `.env` of mode 600 was extracted as 644, which anyone on the host can read.
+  A `run.cgi` of mode 755 was too, so it no longer runs.
+- **A removed file's bytes stay in the image.** After `put`, `remove` and `grow`, `grep` still found a
+  password in it.
+- **Removing one page can take over a thousand syncs.** The first of 20,000 pages took 1,263, by
+  `remove`, and about as many by a mirror. With 10 ms added to each sync, as on a spinning disk,
+  `remove` took 14 s, and the volume can't be read meanwhile.
+- **Growth erases whatever follows the volume in its image.** A line that I had appended was gone, with
+  no warning.
+- **An interrupted `extract` can't be run again as it was.** Ctrl-C left a file cut short under its own
+  name, and the next run stopped there with "it already exists".
+
+These aren't named there, and an owner could fairly accept them.
+- `list` shows a control character or a byte that isn't UTF-8 as U+FFFD. So a name such as Latin-1
+  `café`, copied from the listing, "isn't in the volume" for `remove`. Its real bytes work.
+- Ctrl-C during `create` leaves a file that isn't a volume, and has to be deleted before the next try.
+
+### What else was tried, with nothing found
+- **Power cuts,** simulated from the built program's own writes and syncs, as strace recorded them. Each
+  512-byte sector that wasn't synced was kept, lost or filled with junk, and each resize kept or lost.
+  About 63,000 cuts and 27,000 kills, up to three in a row, hit growths, puts, mirrors and removals and
+  their recoveries. A separate reader in Python always found the old files or the new, with no cluster
+  lost. No real disk lost power.
+- Those ran on about 800 volumes that Python wrote from FORMAT.md, with scattered chains, retired numbers,
+  spare table space and junk in the free clusters. In about 1,400 growths that weren't interrupted, the
+  bytes written, apart from headers, were just what the preview said.
+- 188 growths of a 90M volume that move enough to record their progress, given kills and failed syncs.
+  Between runs the image was cut, or cut and extended, or another size was chosen.
+- Two mirrors, a growth and two extracts running side by side on one image: about 11,600 commands, of
+  which 2,450 were killed. No extract that succeeded showed part of a change.
+- A file of over 4 GB, with clusters of 512 bytes and of 64K, through growth to 1000G and 15T. A full
+  volume whose cluster numbers end at 2^32 - 1. On that one, with its 16 GB table, a `put` took 41 s to
+  name a `--size`.
+- A source file or folder swapped for a link or a pipe after it's listed. Extracting into a folder that
+  holds links, pipes and sockets. Names and arguments that look like options, shell patterns or the
+  escapes for invalid bytes. Empty arguments, odd sizes, closed standard streams, limits on file size
+  and open files, and a host that can't set space aside.
+
+As the issue asked, I didn't check what's called proved again.
