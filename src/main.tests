@@ -1,8 +1,9 @@
 // These tests run the real main on a simulated machine.
 import crc
 import server/scenarios {
-  CommandResult, check_concurrent, read_file, read_file_bytes, run_command, write_file,
+  CommandResult, check_concurrent, main_host, read_file, read_file_bytes, run_command, write_file,
 }
+import sim
 import ./model { LinkIndex, LinkTarget }
 
 const create_site = "create disk --size 64K --cluster-size 512 --from site"
@@ -466,5 +467,40 @@ test "whatever fails, a mirror is whole or not made, and is finished without its
     expect run_command("extract disk out") == CommandResult {}
     expect read_file("out/index.html") == "<h1>Bakery</h1>"
     expect read_file("out/menu.html") == photo_text()
+  })
+}
+
+test "a folder that's renamed at any moment of a command keeps its pages, or the command fails"
+    with scenarios {
+  scenarios.run(main, autostart: false, () => {
+    for (name, text) in [("index.html", "i"), ("news/jan.html", "j"), ("news/feb.html", "f")] {
+      write_file("site/{name}", text)
+    }
+
+    (setup, command) = each(
+      ("create disk --size 64K --from site", "put disk site --mirror"),
+      ("create disk --size 64K", "put disk site"),
+      ("create other --size 64K", "create disk --size 64K --from site"),
+    )
+
+    _ = run_command(setup)
+    (original, operation) = (read_file_bytes("disk"), each(1..=120))
+    (result, renamed) = sim.pause_at_file_operation(
+      operation,
+      1m,
+      () => run_command(command),
+      _ => main_host().run_function(() => io.rename("site/news", "site/archive")),
+    )
+
+    if operation == 120 { expect renamed is none }  // So no moment was left out.
+    if result.exit_code != 0 {
+      expect result.exit_code == 1 and read_file_bytes("disk") == original
+      return
+    }
+
+    expect run_command("extract disk out") == CommandResult {}
+    for (page, text) in [("jan.html", "j"), ("feb.html", "f")] {
+      expect (read_file("out/news/{page}") else read_file("out/archive/{page}")) == text
+    }
   })
 }
