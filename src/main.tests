@@ -1,10 +1,12 @@
 // These tests run the real main on a simulated machine.
 import crc
+import file_details
 import server/scenarios {
-  CommandResult, check_concurrent, main_host, read_file, read_file_bytes, run_command, write_file,
+  CommandResult, check_concurrent, main_host, read_file, read_file_bytes, run_command,
+  start_command, write_file,
 }
 import sim
-import ./model { LinkIndex, LinkTarget }
+import ./model { File, LinkIndex, LinkTarget }
 
 const create_site = "create disk --size 64K --cluster-size 512 --from site"
 
@@ -503,4 +505,100 @@ test "a folder that's renamed at any moment of a command keeps its pages, or the
       expect (read_file("out/news/{page}") else read_file("out/archive/{page}")) == text
     }
   })
+}
+
+// Once the command has read `delay` more folders, a file or a folder is moved into one of the
+// folders. It may keep its own name. With `is_undo`, the latest move is undone instead.
+data Move { delay: u8, what: u8, into: u8, is_renamed: Bool, is_undo: Bool }
+
+type Moves = List<Move> where 1 <= it.size <= 6
+
+// What the folder `site` holds. It's tracked here, since the command would run on during a walk.
+data Site { files: List<File>, latest: (Text, Text)? = none }
+
+// No two pages have the same size, so each can be told by its bytes whatever its name.
+fn Site.new() -> Site {
+  names = ["a/x", "a/y", "m/n/x", "m/x", "top", "z/x"]
+  pages = List.filled_by(names.size, index => model.filled_file(names[index], index + 1))
+  for page in pages { write_file("site/{page.name}", page.contents) }
+  Site { files: model.after_put([], pages) }
+}
+
+// Returns the old name and the new.
+fn Site.names_for(self, move: Move) -> (Text, Text) {
+  if move.is_undo and @latest is some((from, to)) { return (to, from) }
+
+  from = @files[move.what % @files.size].name
+  folders = model.after_remove(@files, from).filter(file => file.is_folder)
+  prefix = folders.get(move.into % (folders.size + 1)).map(folder => "{folder.name}/") else ""
+  (above, own_name) = from.cut_last('/')
+  var to = "{prefix}{own_name else above}{if move.is_renamed { "2" } else { "" }}"
+  while @files.any(file => file.name == to) { to.add("2") }
+  (from, to)
+}
+
+fn Site.make(edit self, move: Move) {
+  (from, to) = @names_for(move)
+  main_host().run_function(() => io.rename(in_site(from), in_site(to), durable: false))
+  for edit file in @files {
+    if "{file.name}/".starts_with("{from}/") { file.name = to + file.name[from.size..] }
+  }
+
+  @latest = (from, to)
+}
+
+fn Site.reset_times(self) {
+  time = system.FileTime.from_seconds(0)
+  main_host().run_function(() => {
+    file_details.set_times("site", time, time)
+    for file in @files { file_details.set_times(in_site(file.name), time, time) }
+  })
+}
+
+fn in_site(name: Str) -> Path {
+  site: Path = "site"
+  site.inside(name) else panic("the name has no .. part")
+}
+
+fn stored_files() -> List<File>? { model.parse(try read_file_bytes("disk")).files }
+
+// A command has to store each page under a name that it had, or else fail and change no file.
+fn store_while_moving(moves: [Move], do_times_change: Bool) {
+  command = each("create disk --size 128K --from site", "put disk site", "put disk site --mirror")
+  scenarios.run(main, autostart: false, () => {
+    var site = Site.new()
+    site.reset_times()
+    if command.starts_with("put") { _ = run_command("create disk --size 128K") }
+    var ever_had = copy site.files, folders_read = 0
+    (original, process) = (stored_files(), start_command(command))
+    for move in moves {
+      folders_read += move.delay % 8
+      while Fs.list_with_stat.calls.size < folders_read and process.exit_code() is none {
+        scenarios.wait(1ms)
+      }
+
+      site.make(move)
+      if not do_times_change { site.reset_times() }
+      ever_had.extend(site.files)
+    }
+
+    exit_code = process.wait_for_exit(1m)
+    if exit_code != 0 {
+      expect exit_code == 1 and stored_files() == original
+      return
+    }
+
+    pages = (stored_files() else panic("the command succeeded")).filter(file => not file.is_folder)
+    expect pages.map(page => page.contents.size).sorted() == [1, 2, 3, 4, 5, 6]
+    for page in pages { expect ever_had.has(page) }
+  })
+}
+
+test "whatever is moved, and however often, each page is stored or the command fails" (moves: Moves)
+    with scenarios {
+  store_while_moving(moves, do_times_change: true)
+}
+
+test "one move is noticed even if the folders' times don't show it" (move: Move) with scenarios {
+  store_while_moving([move], do_times_change: false)
 }
