@@ -26,6 +26,9 @@
 13. After a mirror, the place mirrored holds exactly the source's names and bytes. A mirror is one
     `put`, so rules 8 to 12 hold for it.
 14. With `--as`, every file outside NAME keeps its name and exact bytes.
+15. A mirror never removes a file that its source had under that name throughout.
+16. What's renamed or moved within the source while `create` or `put` lists it is stored under its old
+    or new name, or else the command fails and changes no file. README.md has the limit.
 
 ## Other rules
 - If both plans write as many bytes, the one that gives more clusters wins, and then evacuating.
@@ -70,6 +73,8 @@
 - A SOURCE that's a link is followed if it leads to a folder, and is otherwise refused.
 - A part of `--as` can't be longer than 255 bytes, but a part of the name to `remove` can.
 - `put` fails, and leaves the files as they were, if a source file changes while it's being copied.
+- If a name comes or goes while a source folder is being listed, `create` and `put` list it again. They
+  fail if it's still changing at the third try.
 - `put` has the host set aside the space for its clusters and their entries before it writes any.
 - On a sound volume, even a `put` or `remove` that's refused writes the header again, unchanged, in case
   an interrupted run left it short of durable. A `grow` that's refused doesn't.

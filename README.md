@@ -86,6 +86,12 @@ which takes 12 s at the format's limit. Mirroring the 200,000 files took 4 s if 
   command can read the volume again.
 - Files have no checksums, so damage to their bytes or names goes unnoticed, as does a swap of two
   links that leaves every chain the right length.
+- `create` and `put` notice a move within the source by listing it until two listings agree, in their
+  names and in every folder's modification time. One move is always noticed. Several could hide a file
+  from both listings, but only if those times don't show them: where they're put back afterwards, or
+  are cached or coarser than 10 ms, as on NFS or FAT.
+- The files are then read by the names that were listed. If one has gone or changed its size by then,
+  the command fails. Any other later change to the source can go unnoticed.
 - Growth leaves an image sparse, even one that was preallocated, since it erases the added space by
   cutting the image and extending it. So the disk has to be a file, and not a device.
 
@@ -171,6 +177,8 @@ Of `put`, with or without `--mirror`, and `remove`:
   are run at once.
 - test/update.sh kills the real `put`, mirror and `remove`, and holds them to 3 MB of memory with a 22 MB
   file and a folder of 50,000 names. test/memory.stet does the same for memory on its volume.
+- That a move within the source loses nothing. `create`, `put` and a mirror get a rename before each of
+  their file operations, and generated series of moves as they list.
 - `create`, `list`, `extract`, and the refusal of damaged images. A small volume is tried with each of
   its links leading to each of its clusters.
 

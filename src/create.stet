@@ -8,6 +8,7 @@ import ./entries { Chain, end_of_chain, free }
 import ./header { Header }
 import ./image
 import ./layout { ClusterSize, Count, Layout, largest }
+import ./tree
 
 pub type Refusal = too_small | does_not_fit | special_file(Text) | long_name(Text)
 
@@ -25,7 +26,7 @@ pub Refusal is Shown {
 // Never replaces a file, and leaves none behind if it fails.
 pub fn create_volume(path: Path, disk_size: Size, cluster_size: ClusterSize, source: Path?) {
   layout = largest(disk_size, cluster_size) else fail Refusal.too_small
-  found = if source is some(folder) { io.walk(folder, _ => true) } else { List<io.WalkEntry>() }
+  found = if source is some(folder) { tree.list(folder) } else { List<io.WalkEntry>() }
 
   var allocator = Allocator { layout }
   names = found.map(entry => checked_name(entry.name))

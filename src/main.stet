@@ -16,7 +16,11 @@ import ./remove { remove_name }
 import ./report
 import ./soundness
 import ./survey { survey }
+import ./tree
 import ./update
+
+// A bare walk can miss what's moved meanwhile.
+claim never uses io.walk except [tree.list]
 
 // Enlarges a cluster-chain volume in place. An image is a file that simulates its disk.
 type Command =

@@ -486,7 +486,7 @@ test "a folder that's renamed at any moment of a command keeps its pages, or the
     )
 
     _ = run_command(setup)
-    (original, operation) = (read_file_bytes("disk"), each(1..=120))
+    (original, operation) = (stored_files(), each(1..=200))
     (result, renamed) = sim.pause_at_file_operation(
       operation,
       1m,
@@ -494,9 +494,9 @@ test "a folder that's renamed at any moment of a command keeps its pages, or the
       _ => main_host().run_function(() => io.rename("site/news", "site/archive")),
     )
 
-    if operation == 120 { expect renamed is none }  // So no moment was left out.
+    if operation == 200 { expect renamed is none }  // So no moment was left out.
     if result.exit_code != 0 {
-      expect result.exit_code == 1 and read_file_bytes("disk") == original
+      expect result.exit_code == 1 and stored_files() == original
       return
     }
 
@@ -601,4 +601,27 @@ test "whatever is moved, and however often, each page is stored or the command f
 
 test "one move is noticed even if the folders' times don't show it" (move: Move) with scenarios {
   store_while_moving([move], do_times_change: false)
+}
+
+test "a page that keeps ahead of each walk isn't lost" with scenarios {
+  // A page goes between the folders a and z, there and back once in each walk of the five folders.
+  (what, into) = each((u8(9), u8(0)), (u8(1), u8(3)))
+  away = Move { delay: u8(each(1..5)), what, into, is_renamed: true, is_undo: false }
+  back = Move { ..away, delay: u8(each(1..5)), is_undo: true }
+  again = Move { ..back, delay: 5 - back.delay }
+  store_while_moving([away, back, again, back, again], do_times_change: true)
+}
+
+test "a page that's added as the source is listed doesn't stop a mirror" with scenarios {
+  with_tool(() => {
+    _ = run_command(create_site)
+    (result, _) = sim.pause_at_file_operation(
+      each(1..=40),
+      1m,
+      () => run_command("put disk site --mirror"),
+      _ => write_file("site/img/new.svg", "<svg/>"),
+    )
+
+    expect result.exit_code == 0
+  })
 }

@@ -5,6 +5,7 @@ import io
 import system
 import ./catalog { Name }
 import ./create { checked_name, kind_of }
+import ./tree
 
 pub type Item = folder | file(path: Path, size: Int)
 
@@ -52,7 +53,7 @@ pub fn gather(
     prefix = "{top}/"
   }
 
-  entries = io.walk(source, _ => true)
+  entries = tree.list(source)
   if is_mirror and entries.is_empty() { fail Refusal.empty_folder }
   for entry in entries {
     items[checked_name(prefix + entry.name)] = item_of(entry, image)
