@@ -625,3 +625,13 @@ test "a page that's added as the source is listed doesn't stop a mirror" with sc
     expect result.exit_code == 0
   })
 }
+
+test "a failed build that left only an empty folder doesn't empty the site" with scenarios {
+  with_tool(() => {
+    _ = run_command(create_site)
+    main_host().run_function(() => io.make_folders("failed/assets"))
+    expect run_command("put disk failed --mirror{each("", " --as img")}")
+      == refusal("the source has no file in it, so it isn't mirrored")
+    expect_site_intact()
+  })
+}
