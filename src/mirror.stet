@@ -14,7 +14,7 @@ import ./header { Cursor, Header, Mirror, Place, sector_size }
 import ./image
 import ./places { CatalogReader, cell_offset, start_of }
 import ./put { Batch, check_room, write_item }
-import ./source { gather }
+import ./source { gather, has_file }
 import ./update { Summary }
 
 // What the place that's mirrored has, and the source lacks.
@@ -23,6 +23,9 @@ data Dropped { files: Size = 0, clusters: Size = 0, record_bytes: Size = 0 }
 pub fn mirror_source(file: io.File, source: Path, as_name: Str?) -> Summary {
   // It can't resize the image, or make a file outside it.
   claim never uses files except [files.read, io.File.write_at, io.File.sync, Disk.reserve]
+
+  // It only starts the update that removes names if it has found a file in the source.
+  claim before update.carry_out_after { last gather returned items and has_file(items) }
 
   (header, free) = update.ready_volume(file)
   batch = Batch(file, header, gather(source, as_name, file.stat(), is_mirror: true))

@@ -29,6 +29,7 @@ pub fn gather(
   is_mirror: Bool = false,
 ) -> Map<Name, Item> {
   claim never uses files except [files.read]
+  claim if succeeds and is_mirror { has_file(result) }
 
   stat = io.stat(source) else fail io.error(source, :missing)
   if stat.kind is not :folder {
@@ -61,6 +62,8 @@ pub fn gather(
 
   items
 }
+
+pub spec fn has_file(items: Map<Name, Item>) -> Bool { items.any((_, item) => item is :file(..)) }
 
 fn folders_above(name: Name) -> Map<Name, Item> {
   var folders = Map<Name, Item>()
