@@ -69,7 +69,7 @@
   removes. But it never needs fewer than its new and changed files take, along with any that the old
   catalog would gain from one more record for each of the source's names.
 - A mirror counts a file as replaced even if its bytes are the same.
-- A mirror refuses a file or an empty folder, but takes a folder that holds only empty folders.
+- A file of no bytes is enough for a source to be mirrored, and the empty folders beside it are too.
 - A SOURCE that's a link is followed if it leads to a folder, and is otherwise refused.
 - A part of `--as` can't be longer than 255 bytes, but a part of the name to `remove` can.
 - `put` fails, and leaves the files as they were, if a source file changes while it's being copied.

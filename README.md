@@ -41,8 +41,8 @@ folder or the reverse, and refuses links, devices, paths over 65,535 bytes and t
 lacks clusters, it names a `--size` to grow to.
 
 `put IMAGE SOURCE [--as NAME] --mirror` puts a folder, and also removes every file and folder that it
-lacks, from the folder NAME or else from the whole volume. It refuses a file or an empty folder. The
-removed files' clusters count toward the room that it needs, except for new and changed files and a
+lacks, from the folder NAME or else from the whole volume. It refuses a file, or a folder with no
+file at any depth. The removed files' clusters count toward the room that it needs, except for new and changed files and a
 record for each of the source's names. Those need room that's free already, so that an interrupted
 mirror can be undone. If it lacks that, grow the volume, or `remove` the largest old files first.
 
@@ -142,6 +142,8 @@ Of `put`, with or without `--mirror`, and `remove`:
 - A mirror's step only marks a name as removed if it's in the folder that the step was given. It's only
   tested that this is the `--as` folder, that the source lacks the name, and that nothing else outside
   the folder changes.
+- A mirror only starts to remove names if its listing of the source has a file. That rule is checked on
+  every call.
 - A refusal only names a `--size` whose preview adds the clusters that were found to be lacking. That
   rule is checked on every call. Counting them is only tested.
 

@@ -151,18 +151,27 @@ test "a source whose size has changed since it was counted isn't taken as unchan
   expect has_bytes(io.open("page"), file, edit links, contents) == (extra == 0)
 }
 
-test "a file or an empty folder isn't mirrored, but a folder with an empty one in it is" {
+test "a file isn't mirrored, and nor is a folder that has no file at any depth" {
   fill_all_but(5)
   (original, top) = (io.read("disk"), ["ddd", "absent"].get(each(0..3)))
   Fs.files["page"] = []
-  io.make_folders("new")
   expect mirror_source(image.open_to_write("disk"), "page", top) fails source.Refusal.not_folder
-  expect mirror_folder(top) fails source.Refusal.empty_folder
-  expect io.read("disk") == original
 
+  io.make_folders(each("new", "new/drafts", "new/drafts/2027"))
+  expect mirror_folder(top) fails source.Refusal.no_file
+  expect io.read("disk") == original
+}
+
+test "a file of no bytes counts as a file, and the empty folders beside it are mirrored" {
+  fill_all_but(5)
   io.make_folders("new/drafts")
-  expect mirror_folder(none) == Summary { removed: 60, free: 130 }
-  expect volume().files == [File { name: "drafts", is_folder: true }]
+  Fs.files["new/news/blank"] = []
+  expect mirror_folder(none) == Summary { added: 1, removed: 60, free: 130 }
+  expect volume().files == [
+    File { name: "drafts", is_folder: true },
+    File { name: "news", is_folder: true },
+    File { name: "news/blank" },
+  ]
 }
 
 test "a file and a folder can't take each other's place in a mirror" {

@@ -9,14 +9,14 @@ import ./tree
 
 pub type Item = folder | file(path: Path, size: Int)
 
-pub type Refusal = holds_image | not_folder | empty_folder
+pub type Refusal = holds_image | not_folder | no_file
 
 pub Refusal is Shown {
   fn text(self) -> LogLine {
     match self {
       :holds_image => "the source is the image, or holds it"
       :not_folder => "the source is a file, and only a folder can be mirrored"
-      :empty_folder => "the source has nothing in it, so it isn't mirrored"
+      :no_file => "the source has no file in it, so it isn't mirrored"
     }
   }
 }
@@ -54,16 +54,15 @@ pub fn gather(
     prefix = "{top}/"
   }
 
-  entries = tree.list(source)
-  if is_mirror and entries.is_empty() { fail Refusal.empty_folder }
-  for entry in entries {
+  for entry in tree.list(source) {
     items[checked_name(prefix + entry.name)] = item_of(entry, image)
   }
 
+  if is_mirror and not has_file(items) { fail Refusal.no_file }
   items
 }
 
-pub spec fn has_file(items: Map<Name, Item>) -> Bool { items.any((_, item) => item is :file(..)) }
+pub fn has_file(items: Map<Name, Item>) -> Bool { items.any((_, item) => item is :file(..)) }
 
 fn folders_above(name: Name) -> Map<Name, Item> {
   var folders = Map<Name, Item>()
