@@ -9,13 +9,13 @@ import ./create { create_volume }
 import ./extract { extract_files }
 import ./growth
 import ./image
-import ./layout { ClusterSize }
+import ./layout { ClusterSize, Layout }
 import ./mirror { mirror_source }
 import ./put { put_source }
 import ./remove { remove_name }
 import ./report
 import ./soundness
-import ./survey { survey }
+import ./survey { Work, survey }
 import ./tree
 import ./update
 
@@ -86,9 +86,13 @@ fn grow(path: Path, size: Size?) {
   file = image.open_to_write(path)
   header = update.finish_interrupted(file)
   work = survey(file, header, size)
-  io.write_stdout("{report.forecast(header.layout, work)}\n")
+  show_forecast(header.layout, work)
   moved = growth.carry_out(file, header, work)
   Console.print("done:      moved {report.clusters(moved)}")
+}
+
+fn show_forecast(layout: Layout, work: Work) {
+  io.write_stdout("{report.forecast(layout, work)}\n")
 }
 
 fn preview(path: Path, size: Size?) {
@@ -129,6 +133,11 @@ fn remove(path: Path, name: VolumePath) {
 }
 
 fn run(command: Command) {
+  // The image is only open in here, where waiting for a reader could hold up other commands. Only
+  // grow's forecast and a note on waiting for the lock have to be shown before the work.
+  claim never uses Stdout except [show_forecast]
+  claim never uses Log except [io.File.lock]
+
   match command {
     :grow(file, options) => grow(file.path(), options.size?.bytes)
     :preview(file, options) => preview(file.path(), options.size?.bytes)
