@@ -29,6 +29,8 @@
 15. A mirror never removes a file that its source had under that name throughout.
 16. What's renamed or moved within the source while `create` or `put` lists it is stored under its old
     or new name, or else the command fails and changes no file. README.md has the limit.
+17. `list` shows the volume as it stood at one moment, and holds up no command while it waits for its
+    reader. Its memory may grow with the listing.
 
 ## Other rules
 - If both plans write as many bytes, the one that gives more clusters wins, and then evacuating.
@@ -59,7 +61,8 @@
 - If the image is made larger before the header is switched, resuming with no `--size` fills it.
 - If it's cut short between runs, resuming restores its size. But `grow` refuses if the cut took part
   of the old volume, or of the journal once the header is switched.
-- Commands on one image take turns, apart from those that only read.
+- Commands on one image take turns, apart from those that only read. Each prints once its turn is
+  over, except that `grow` shows its plan before it starts.
 - `create` and `extract` never replace a file. A volume holds the names and bytes of plain files and
   folders, and no modes or times. `create` refuses links and devices.
 - `put` needs free clusters for every file that it copies and for a whole new catalog, even if it

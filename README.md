@@ -23,7 +23,8 @@ Build it with `stet build -o tmp/volgrow`, and put that on your PATH. Then, in a
     $ volgrow extract disk.img copy && diff -r site copy
 
 If the image has been made larger already, leave out `--size`. If `grow` is interrupted, run it again.
-A command exits with 1 if it fails, and with 2 if its arguments are wrong.
+A command exits with 1 if it fails, and with 2 if its arguments are wrong. `list` holds its listing in
+memory, and lets go of the volume before it prints, so it can be piped into a loop of `remove`.
 
 ## Changing files
     $ echo '<p>January hours</p>' > jan.html
@@ -147,6 +148,10 @@ Of `put`, with or without `--mirror`, and `remove`:
 - A refusal only names a `--size` whose preview adds the clusters that were found to be lacking. That
   rule is checked on every call. Counting them is only tested.
 
+Of every command:
+- It prints nothing while it has the image open, apart from `grow`'s plan and a note that it's waiting
+  for the lock. The compiler checks this one, of the function that opens and closes the image.
+
 ## What's only tested
 - That the steps add up, so that every file keeps its name and bytes. No proof covers passing the
   patches to the journal, writing it out, or zeroing the added space. Both plans are checked against a
@@ -181,6 +186,7 @@ Of `put`, with or without `--mirror`, and `remove`:
   file and a folder of 50,000 names. test/memory.stet does the same for memory on its volume.
 - That a move within the source loses nothing. `create`, `put` and a mirror get a rename before each of
   their file operations, and generated series of moves as they list.
+- test/pipes.sh gives the real `list` readers that are slow, stop early or change the volume.
 - `create`, `list`, `extract`, and the refusal of damaged images. A small volume is tried with each of
   its links leading to each of its clusters.
 

@@ -82,33 +82,42 @@ ByteCount is FromText {
   }
 }
 
-fn grow(path: Path, size: Size?) {
+// What a command has to say. It's printed once the image is closed, even if the command fails.
+data Output { lines: List<Text> = [] }
+
+fn Output.add(edit self, take line: Text) { @lines.push(line) }
+
+fn Output.print(self) {
+  for line in @lines { Console.print(line) }
+}
+
+fn grow(path: Path, size: Size?, edit output: Output) {
   file = image.open_to_write(path)
   header = update.finish_interrupted(file)
   work = survey(file, header, size)
   show_forecast(header.layout, work)
   moved = growth.carry_out(file, header, work)
-  Console.print("done:      moved {report.clusters(moved)}")
+  output.add("done:      moved {report.clusters(moved)}")
 }
 
 fn show_forecast(layout: Layout, work: Work) {
   io.write_stdout("{report.forecast(layout, work)}\n")
 }
 
-fn preview(path: Path, size: Size?) {
+fn preview(path: Path, size: Size?, edit output: Output) {
   claim never uses files except [files.read, io.File.lock]
 
   file = image.open_to_read(path)
   header = image.read_header(file)
-  Console.print(report.forecast(header.layout, survey(file, header, size)))
+  output.add(report.forecast(header.layout, survey(file, header, size)))
 }
 
-fn list(path: Path) {
+fn list(path: Path, edit output: Output) {
   file = image.open_to_read(path)
   header = image.read_settled_header(file)
-  Console.print(report.describe(header.layout))
-  catalog.each_record(file, header, record => Console.print(report.listing(record)))
-  Console.print("{report.clusters(soundness.verify(file, header))} in use")
+  output.add(report.describe(header.layout))
+  catalog.each_record(file, header, record => output.add(report.listing(record)))
+  output.add("{report.clusters(soundness.verify(file, header))} in use")
 }
 
 fn extract(path: Path, folder: Path) {
@@ -116,7 +125,7 @@ fn extract(path: Path, folder: Path) {
   extract_files(file, image.read_settled_header(file), folder)
 }
 
-fn put(path: Path, source: Path, options: PutOptions) {
+fn put(path: Path, source: Path, options: PutOptions, edit output: Output) {
   file = image.open_to_write(path)
   done = if options.mirror {
     mirror_source(file, source, options.name)
@@ -124,35 +133,41 @@ fn put(path: Path, source: Path, options: PutOptions) {
     put_source(file, source, options.name)
   }
 
-  Console.print(report.summary(done))
+  output.add(report.summary(done))
 }
 
-fn remove(path: Path, name: VolumePath) {
+fn remove(path: Path, name: VolumePath, edit output: Output) {
   file = image.open_to_write(path)
-  Console.print(report.summary(remove_name(file, system.raw_name_bytes(name))))
+  output.add(report.summary(remove_name(file, system.raw_name_bytes(name))))
 }
 
-fn run(command: Command) {
+fn run(command: Command, edit output: Output) {
   // The image is only open in here, where waiting for a reader could hold up other commands. Only
   // grow's forecast and a note on waiting for the lock have to be shown before the work.
   claim never uses Stdout except [show_forecast]
   claim never uses Log except [io.File.lock]
 
   match command {
-    :grow(file, options) => grow(file.path(), options.size?.bytes)
-    :preview(file, options) => preview(file.path(), options.size?.bytes)
+    :grow(file, options) => grow(file.path(), options.size?.bytes, edit output)
+    :preview(file, options) => preview(file.path(), options.size?.bytes, edit output)
     :create(file, options) => {
       create_volume(file.path(), options.size.bytes, options.cluster_size, options.from?.path())
     }
-    :list(file) => list(file.path())
+    :list(file) => list(file.path(), edit output)
     :extract(file, folder) => extract(file.path(), folder.path())
-    :put(file, source, options) => put(file.path(), source.path(), options)
-    :remove(file, name) => remove(file.path(), name)
+    :put(file, source, options) => put(file.path(), source.path(), options, edit output)
+    :remove(file, name) => remove(file.path(), name, edit output)
   }
 }
 
 fn main() -> u8 {
   command = cli.read<Command>("volgrow") catch e { return cli.report(e) }
-  run(command) catch e { return io.report(1, "volgrow: {e}") }
+  var output = Output {}
+  run(command, edit output) catch e {
+    output.print()
+    return io.report(1, "volgrow: {e}")
+  }
+
+  output.print()
   0
 }

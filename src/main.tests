@@ -166,6 +166,24 @@ test "each command that reads a volume fails if list finds it damaged" (
   })
 }
 
+test "a damaged volume is listed as far as it can be, and then refused" with scenarios {
+  with_tool(() => {
+    _ = run_command(create_site)
+    listing = run_command("list disk").stdout
+    var bytes = read_file_bytes("disk") else panic("the volume was created")
+    record = (bytes.find_bytes("index.html") else panic("it's in the catalog")) - 16
+    (at, missing, message) = each(
+      (record + 4, "          15  index.html\n", "the catalog has a damaged record"),
+      (8192 + 50, "", "some clusters are in use, but belong to no file"),
+    )
+
+    bytes[at] = 2
+    write_file("disk", bytes)
+    stdout = listing.trim_suffix("{missing}10 clusters in use\n")
+    expect run_command("list disk") == CommandResult { ..refusal(message), stdout }
+  })
+}
+
 test "a volume can't be read while an update is unfinished" with scenarios {
   with_tool(() => {
     _ = run_command(create_site)
