@@ -653,3 +653,25 @@ test "a failed build that left only an empty folder doesn't empty the site" with
     expect_site_intact()
   })
 }
+
+test "one broken link costs extract only that page, which it names" with scenarios {
+  scenarios.run(main, autostart: false, () => {
+    names = List.filled_by(100, page => "page-{page.zero_pad(2)}.html")
+    for name in names { write_file("site/{name}", "<p>{name}</p>") }
+    _ = run_command("create disk --size 1M --from site")
+    var bytes = read_file_bytes("disk") else panic("the volume was created")
+    bytes[8193] = 0
+    write_file("disk", bytes)
+
+    result = run_command("extract disk out")
+    for name in names { expect read_file("out/{name}") == "<p>{name}</p>" }
+    expect result == CommandResult {
+      exit_code: 1,
+      stderr: broken_note("page-00.html") + run_command("list disk").stderr,
+    }
+  })
+}
+
+fn broken_note(name: Str) -> Text {
+  "volgrow: {name} has a broken chain, so its copy may be wrong or cut short\n"
+}
