@@ -675,3 +675,34 @@ test "one broken link costs extract only that page, which it names" with scenari
 fn broken_note(name: Str) -> Text {
   "volgrow: {name} has a broken chain, so its copy may be wrong or cut short\n"
 }
+
+// Each file whose chain is whole has to come out exactly, and each of the others has to be named.
+fn extract_with_strays(strays: [(LinkIndex, LinkTarget)]) {
+  catalog_entry = 8192 + model.parse(model.with_stray_links([])).places[0].0 - 2
+  var bytes = model.with_stray_links(strays)
+  bytes[catalog_entry] = 1  // A broken catalog does stop it.
+  scenarios.run(main, autostart: false, () => {
+    write_file("disk", bytes)
+    result = run_command("extract disk out")
+    var notes = ""
+    for (name, contents) in model.follow_chains(bytes) {
+      if contents is none {
+        notes.add(broken_note(name))
+      } else {
+        expect read_file_bytes("out/{name}") == contents
+      }
+    }
+
+    listed = run_command("list disk")
+    expect result == CommandResult { exit_code: listed.exit_code, stderr: notes + listed.stderr }
+    expect notes.is_empty() or result.exit_code == 1
+  })
+}
+
+test "wherever one link strays, extract copies each sound file and names the rest" with scenarios {
+  extract_with_strays([(each(0..18), each(0..16))])
+}
+
+test "the same holds when several stray" (strays: [(LinkIndex, LinkTarget); 4]) with scenarios {
+  extract_with_strays(strays)
+}

@@ -174,16 +174,42 @@ pub type LinkTarget = Int where 0 <= it < 16
 // A small volume, with files of the same length and of different ones, in which these links have
 // been overwritten.
 pub fn with_stray_links(strays: [(LinkIndex, LinkTarget)]) -> List<u8> {
-  recipe = Recipe { clusters: 12, file_sizes: [1000, 1000, 500, 500, 1500, 0], scatter_seed: 1 }
-  var image = recipe.image(), offsets = List.filled_by(recipe.clusters, index => 8192 + index)
-  var at = parse(image).places[0].1
+  var image = small_volume().image()
+  offsets = link_offsets()
+  for (link, target) in strays { image[offsets[link]] = u8(target) }
+  image
+}
+
+fn small_volume() -> Recipe {
+  Recipe { clusters: 12, file_sizes: [1000, 1000, 500, 500, 1500, 0], scatter_seed: 1 }
+}
+
+fn link_offsets() -> List<Int> {
+  recipe = small_volume()
+  var offsets = List.filled_by(recipe.clusters, index => 8192 + index)
+  var at = parse(recipe.image()).places[0].1
   for name in recipe.names() {
     offsets.push(at)
     at += 16 + name.size.round_up(16)
   }
 
-  for (link, target) in strays { image[offsets[link]] = u8(target) }
-  image
+  offsets
+}
+
+// Returns each file in such an image, with what its chain leads to. That's none if the chain leaves
+// the volume, or doesn't end where the file does.
+pub fn follow_chains(image: [u8]) -> List<(Text, List<u8>?)> {
+  (recipe, offsets) = (small_volume(), link_offsets())
+  List.filled_by(recipe.file_sizes.size, index => {
+    (name, size) = (recipe.names()[index], recipe.file_sizes[index])
+    var contents = List<u8>(), number = Int(image[offsets[12 + index]])
+    while contents.size < size and 2 <= number < 14 {
+      contents.extend(image[8192 + (number - 1) * 512..][..min(512, size - contents.size)])
+      number = image[offsets[number - 2]]
+    }
+
+    if contents.size == size and number == 1 { (name, some(contents)) } else { (name, none) }
+  })
 }
 
 // Fails the test unless the image is sound, with no cluster lost or in two chains.
