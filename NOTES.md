@@ -31,6 +31,7 @@
     or new name, or else the command fails and changes no file. README.md has the limit.
 17. `list` shows the volume as it stood at one moment, and holds up no command while it waits for its
     reader. Its memory may grow with the listing.
+18. Where the header and catalog are sound, a broken chain never keeps `extract` from a sound file.
 
 ## Other rules
 - If both plans write as many bytes, the one that gives more clusters wins, and then evacuating.
@@ -48,8 +49,8 @@
 - `list`, `preview`, `grow`, `put` and `remove` fail on a volume with a broken chain, a lost cluster,
   or two chains that share a cluster. To keep memory small, files are compared by a 64-bit fingerprint,
   which never misses one stray link, and could miss several by a rare chance.
-- `extract` fails on those too, but first copies the files out, as far as the first broken chain. If it
-  fails, what it has written stays, and may be wrong or cut short.
+- `extract` fails on those too, but first copies the files out. If it fails, what it has written stays.
+  It names broken files as `list` shows them, when it ends, and then gives the failure that ended it.
 - Growth has the host set aside all the space that it needs before it switches the header, so a full
   host stops it while the files can still be read. On a host that can't do that, it goes ahead.
 - Moves are recorded every 16 MB. A resumed run copies the unrecorded ones again, and any whose copies

@@ -26,6 +26,10 @@ If the image has been made larger already, leave out `--size`. If `grow` is inte
 A command exits with 1 if it fails, and with 2 if its arguments are wrong. `list` holds its listing in
 memory, and lets go of the volume before it prints, so it can be piped into a loop of `remove`.
 
+`extract` goes on past each file whose chain is broken. It keeps what it could read of those, names them
+on standard error, copies all the others and exits with 1. Any other failure, such as a broken catalog
+or a full host, stops it.
+
 ## Changing files
     $ echo '<p>January hours</p>' > jan.html
     $ volgrow put disk.img jan.html --as news/jan.html
@@ -86,7 +90,8 @@ which takes 12 s at the format's limit. Mirroring the 200,000 files took 4 s if 
 - The journal has one copy. If that's damaged while an interrupted command waits to replay it, no
   command can read the volume again.
 - Files have no checksums, so damage to their bytes or names goes unnoticed, as does a swap of two
-  links that leaves every chain the right length.
+  links that leaves every chain the right length. If one link strays into another file and leaves its
+  own chain the right length, `extract` fails, but can't name the file that it has copied wrongly.
 - `create` and `put` notice a move within the source by listing it until two listings agree, in their
   names and in every folder's modification time. One move is always noticed. Several could hide a file
   from both listings, but only if those times don't show them: where they're put back afterwards, or
@@ -188,7 +193,7 @@ Of every command:
   their file operations, and generated series of moves as they list.
 - test/pipes.sh gives the real `list` readers that are slow, stop early or change the volume.
 - `create`, `list`, `extract`, and the refusal of damaged images. A small volume is tried with each of
-  its links leading to each of its clusters.
+  its links leading to each of its clusters, and `extract` has to copy just what a plain reader does.
 
 All of this takes the disk to honor a sync that succeeds, to keep the old bytes after one that fails,
 and a torn write to spoil only its own 512-byte sectors. It also takes space that the host has set

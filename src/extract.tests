@@ -1,5 +1,4 @@
 import system { FakeDisk }
-import ./damage { Damage }
 import ./model { Recipe }
 
 with Fs, Disk, FileInfo, FileControl = FakeDisk.new()
@@ -7,7 +6,7 @@ with Fs, Disk, FileInfo, FileControl = FakeDisk.new()
 fn extract_image(bytes: [u8]) {
   Fs.files["disk"] = bytes
   file = io.open("disk")
-  extract_files(file, image.read_header(file), "out")
+  extract_files(file, image.read_header(file), "out", _ => {})
 }
 
 test "scattered files come out as the plain reader reads them" (sizes: List<u16>, seed: u8) {
@@ -77,4 +76,28 @@ test "files can be rescued from a volume that has a lost cluster" {
   bytes[8192 + 9] = 1
   expect extract_image(bytes) fails Damage.lost_clusters
   expect io.read("out/0") == contents
+}
+
+test "what could be read of a broken file stays" {
+  // The first file has clusters 2 to 4.
+  var bytes = Recipe { clusters: 10, file_sizes: [1500, 700] }.image()
+  files = model.parse(bytes).files
+  bytes[8192 + 1] = 0
+  expect extract_image(bytes) fails Damage.broken_chain
+  expect io.read("out/0") == files[0].contents[..1024]
+  expect io.read("out/{files[1].name}") == files[1].contents
+}
+
+test "a broken catalog stops it, and isn't blamed on a file" {
+  // The catalog has clusters 2 to 4, since the files are empty.
+  var bytes = Recipe { clusters: 10, file_sizes: List.filled(30, 0) }.image()
+  bytes[8192] = 0
+  Fs.files["disk"] = bytes
+  file = io.open("disk")
+  var named = 0
+  expect extract_files(file, image.read_header(file), "out", _ => {
+    named += 1
+  }) fails Damage.broken_chain
+
+  expect named == 0 and 0 < io.list_names("out").size < 30
 }

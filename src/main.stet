@@ -83,12 +83,13 @@ ByteCount is FromText {
 }
 
 // What a command has to say. It's printed once the image is closed, even if the command fails.
-data Output { lines: List<Text> = [] }
+data Output { lines: List<Text> = [], warnings: List<Text> = [] }
 
 fn Output.add(edit self, take line: Text) { @lines.push(line) }
 
 fn Output.print(self) {
   for line in @lines { Console.print(line) }
+  for warning in @warnings { io.print_error("volgrow: {warning}") }
 }
 
 fn grow(path: Path, size: Size?, edit output: Output) {
@@ -120,9 +121,11 @@ fn list(path: Path, edit output: Output) {
   output.add("{report.clusters(soundness.verify(file, header))} in use")
 }
 
-fn extract(path: Path, folder: Path) {
+fn extract(path: Path, folder: Path, edit output: Output) {
   file = image.open_to_read(path)
-  extract_files(file, image.read_settled_header(file), folder)
+  extract_files(file, image.read_settled_header(file), folder, name => {
+    output.warnings.push(report.broken_file(name))
+  })
 }
 
 fn put(path: Path, source: Path, options: PutOptions, edit output: Output) {
@@ -154,7 +157,7 @@ fn run(command: Command, edit output: Output) {
       create_volume(file.path(), options.size.bytes, options.cluster_size, options.from?.path())
     }
     :list(file) => list(file.path(), edit output)
-    :extract(file, folder) => extract(file.path(), folder.path())
+    :extract(file, folder) => extract(file.path(), folder.path(), edit output)
     :put(file, source, options) => put(file.path(), source.path(), options, edit output)
     :remove(file, name) => remove(file.path(), name, edit output)
   }

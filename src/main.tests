@@ -152,16 +152,22 @@ test "each command that reads a volume fails if list finds it damaged" (
     write_file("disk", model.with_stray_links([stray]))
     write_file("small/empty", "")
     listed = run_command("list disk")
-    result = run_command(
-      each(
-        "extract disk out",
-        "preview disk --size 1M",
-        "grow disk --size 1M",
-        "remove disk 0",
-        "put disk site/empty",
-        "put disk small --mirror",
-      )
+    command = each(
+      "extract disk out",
+      "preview disk --size 1M",
+      "grow disk --size 1M",
+      "remove disk 0",
+      "put disk site/empty",
+      "put disk small --mirror",
     )
+
+    var result = run_command(command)
+    if command.starts_with("extract") {
+      for (name, contents) in model.follow_chains(model.with_stray_links([stray])) {
+        if contents is none { result.stderr = result.stderr.trim_prefix(broken_note(name)) }
+      }
+    }
+
     expect (result.exit_code, result.stderr) == (listed.exit_code, listed.stderr)
   })
 }
@@ -705,4 +711,17 @@ test "wherever one link strays, extract copies each sound file and names the res
 
 test "the same holds when several stray" (strays: [(LinkIndex, LinkTarget); 4]) with scenarios {
   extract_with_strays(strays)
+}
+
+test "another failure still stops extract, which names the broken files before it" with scenarios {
+  with_tool(() => {
+    _ = run_command(create_site)
+    var bytes = read_file_bytes("disk") else panic("the volume was created")
+    bytes[8193] = 200
+    write_file("disk", bytes)
+    write_file("out/index.html", "mine")
+    result = run_command("extract disk out")
+    expect result.exit_code == 1 and result.stderr.starts_with(broken_note("img/bun.svg"))
+    expect result.stderr.ends_with("it already exists\n")
+  })
 }

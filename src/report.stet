@@ -2,7 +2,7 @@
 
 import printf
 import system
-import ./catalog { Record }
+import ./catalog { Name, Record }
 import ./layout { Layout }
 import ./preview { Option }
 import ./survey { Work }
@@ -17,8 +17,14 @@ pub fn describe(layout: Layout) -> Text {
 
 pub fn listing(record: Record) -> Text {
   size = if record.kind is :folder { "folder" } else { "{record.contents.size}" }
-  "{size.pad_start(12)}  {printf.replace_control_chars(system.decode_file_name(record.name))}"
+  "{size.pad_start(12)}  {printable(record.name)}"
 }
+
+pub fn broken_file(name: Name) -> Text {
+  "{printable(name)} has a broken chain, so its copy may be wrong or cut short"
+}
+
+fn printable(name: Name) -> Text { printf.replace_control_chars(system.decode_file_name(name)) }
 
 pub fn summary(done: Summary) -> Text {
   "files:     {done.added.with_commas()} added, {done.replaced.with_commas()} replaced, "
