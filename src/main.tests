@@ -725,3 +725,47 @@ test "another failure still stops extract, which names the broken files before i
     expect result.stderr.ends_with("it already exists\n")
   })
 }
+
+test "a mirror needs room only for what's new or changed, whether or not it removes anything"
+    with scenarios {
+  scenarios.run(main, autostart: false, () => {
+    write_file("site/old.html", "<p>Closed</p>\n")
+    for folder in ["site", "pruned"] {
+      write_file("{folder}/index.html", "<p>Open daily</p>\n".repeat(34))
+    }
+
+    for folder in ["edited", "redrawn"] {
+      write_file("{folder}/about.html", "<p>Since 1987</p>\n".repeat(60))
+      write_file("{folder}/index.html", "<p>Open till 6</p>\n".repeat(58))
+    }
+
+    for folder in ["site", "pruned", "edited"] {
+      write_file("{folder}/img/logo.svg", "<circle/>\n".repeat(300))
+    }
+
+    write_file("redrawn/img/logo.svg", "<circle/>\n".repeat(299) + "<square/>\n")
+    expect run_command("create disk.img --size 16K --cluster-size 512 --from site")
+      == CommandResult {}
+    expect run_command("put disk.img pruned --mirror")
+      == changed("0 added, 2 replaced, 1 removed", "6 clusters")
+    expect run_command("put disk.img edited --mirror")
+      == changed("1 added, 2 replaced, 0 removed", "2 clusters")
+    expect run_command("put disk.img redrawn --mirror")
+      == refusal("the volume lacks 4 clusters for this, so first run grow with --size 18944")
+    expect run_command("create empty.img --size 12K --cluster-size 512") == CommandResult {}
+    expect run_command("extract empty.img failed/assets") == CommandResult {}
+    expect run_command("put disk.img failed --mirror")
+      == refusal("the source has no file in it, so it isn't mirrored")
+    expect run_command("list disk.img") == CommandResult { stdout: edited_listing }
+  })
+}
+
+const edited_listing = """
+  15 clusters of 512 bytes, with 8-bit entries
+        folder  img
+          3000  img/logo.svg
+          1102  index.html
+          1080  about.html
+  13 clusters in use
+
+  """

@@ -116,3 +116,20 @@ expect_refusal 'the volume lacks' put disk site
 in_little_memory put disk site --mirror
 grep -qx 'files:     0 added, 3 replaced, 50,004 removed' log
 expect_site site
+
+# Two thirds of this volume are images. A page is shortened, and then another as ten are deleted.
+mkdir shop
+for image in $(seq 200); do seq "$image" 99999 | head -c 200000 > "shop/$image.jpg"; done
+for page in $(seq 400); do seq "$page" 99999 | head -c 9000 > "shop/$page.html"; done
+rm disk
+"$PROGRAM" create disk --size 60M --from shop
+truncate -s 100 shop/1.html
+"$PROGRAM" put disk shop --mirror > log
+grep -qx 'files:     0 added, 600 replaced, 0 removed' log
+truncate -s 100 shop/2.html
+rm shop/39?.html
+"$PROGRAM" put disk shop --mirror > log
+grep -qx 'files:     0 added, 590 replaced, 10 removed' log
+rm -rf out
+"$PROGRAM" extract disk out
+diff -r shop out
