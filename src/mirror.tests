@@ -40,7 +40,7 @@ fn mirror_and_check(files: [File], top: Str?) -> ignorable Int {
   }
 
   (original, was) = (io.read("disk"), volume())
-  lacking = max(was.clusters_to_mirror(files, top) - was.free(), 0)
+  lacking = max(was.clusters_to_mirror(files) - was.free(), 0)
   if lacking > 0 {
     size = refused_size(top, lacking)
     expect io.read("disk") == original
@@ -104,6 +104,60 @@ test "any folder can be mirrored in any place of any volume, if it has the clust
   }
 }
 
+type Fate = kept | changed | dropped
+
+// Each of the place's files meets its fate, and the source has new ones of these sizes too.
+fn source_for(was: model.Volume, top: Str?, fates: [Fate], new_sizes: [u16]) -> List<File> {
+  var files = List<File>()
+  for index, file in was.files {
+    if file.is_folder or not file.name.starts_with(prefix_of(top)) { continue }
+    match fates.get(index) else :kept {
+      :kept => files.push(file)
+      :changed => files.push(filled_file(file.name, file.contents.size / 2 + 1))
+      :dropped => {}
+    }
+  }
+
+  for index, size in new_sizes {
+    files.push(filled_file("{prefix_of(top)}new{index}", Int(size) % 3000))
+  }
+
+  files
+}
+
+test "a mirror fits in just the clusters that it writes, and lacks one with one fewer" (
+  sizes: List<u16>,
+  fates: List<Fate>,
+  new_sizes: List<u16>,
+  seed: u8?,
+  name_size: u8,
+) {
+  long = "x".repeat(max(Int(name_size), 1))
+  top = ["ddd", "absent", "ddd/{long}/{long}/{long}"].get(each(0..4))
+  var recipe = Recipe {
+    clusters: 1,
+    file_sizes: sizes.map(size => Int(size) % 3000),
+    folders: [3],
+    scatter_seed: seed.map(number => Int(number)),
+  }
+
+  used = recipe.catalog_clusters() + recipe.file_sizes.sum(size => size.ceil_div(512))
+  recipe.clusters = used
+  full = model.parse(recipe.image())
+  needed = full.clusters_to_mirror(source_for(full, top, fates, new_sizes))
+  lacking = min(each(0, 1), needed)
+  recipe.clusters += needed - lacking
+  Fs.files["disk"] = recipe.image()
+  files = source_for(volume(), top, fates, new_sizes)
+  if not files.is_empty() { expect mirror_and_check(files, top) == lacking }
+}
+
+test "the same holds in a volume that has no catalog yet" {
+  (top, lacking) = (["a/b"].get(each(0, 1)), each(0, 1))
+  Fs.files["disk"] = Recipe { clusters: 3 - lacking, file_sizes: [] }.image()
+  expect mirror_and_check([filled_file("{prefix_of(top)}page", 600)], top) == lacking
+}
+
 // A volume of 60 files that have two clusters each, a third of which are in the folder ddd/dd. Its
 // catalog has 6 clusters.
 fn fill_all_but(free: Int) {
@@ -117,7 +171,7 @@ fn fill_all_but(free: Int) {
   expect volume().free() == free
 }
 
-test "the removed files make room for the catalog, but never for new bytes" {
+test "the removed files make no room for new bytes" {
   free = each(0..4)
   fill_all_but(free)
   expect mirror_and_check([filled_file("ddd/dd/a", 1025)], "ddd/dd") == 3 - free
@@ -128,9 +182,9 @@ test "a volume with no free cluster is cleared out, if the files that stay are u
   expect mirror_and_check(volume().files.filter(file => file.name == "0"), none) == 0
   expect volume().files.size == 1
 
-  // With nothing to remove, it needs what a put does.
+  // With nothing to remove or to copy, it still needs room for the source's records.
   fill_all_but(0)
-  expect mirror_and_check(volume().files.filter(file => not file.is_folder), none) == 126
+  expect mirror_and_check(volume().files.filter(file => not file.is_folder), none) == 6
 }
 
 test "a file that differs in one byte is copied, wherever that is and however the file lies" {

@@ -69,14 +69,10 @@ pub fn Volume.clusters_to_put(self, new_files: [File]) -> Int {
   @clusters_to_list(after_put(@files, new_files)) + @clusters_to_hold(new_files)
 }
 
-// As NOTES.md has it.
-pub fn Volume.clusters_to_mirror(self, new_files: [File], top: Str?) -> Int {
-  kept = after_mirror(@files, new_files, top)
-  removed = @files.filter(file => not kept.any(other => other.name == file.name))
-  counting_removed =
-    @clusters_to_list(kept) + @clusters_to_hold(new_files) - @clusters_to_hold(removed)
+// Those of the new and changed files, and what the catalog would gain from a record for each name.
+pub fn Volume.clusters_to_mirror(self, new_files: [File]) -> Int {
   gained = @clusters_to_list(@files + after_put([], new_files)) - @clusters_to_list(@files)
-  max(counting_removed, gained + @clusters_to_hold(new_files.filter(file => not @files.has(file))))
+  gained + @clusters_to_hold(new_files.filter(file => not @files.has(file)))
 }
 
 fn Volume.clusters_to_list(self, files: [File]) -> Int {

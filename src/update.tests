@@ -140,7 +140,7 @@ test "the power can fail at any write of a long update, and so can the write" {
 }
 
 // The appended records share a sector with the old ones, fill another, and need a new cluster. No
-// other cluster is free, so the mirror only fits by counting the removed files.
+// other cluster is free.
 test "the same holds for a mirror of a folder in a volume that has only just enough room" {
   set_time_limit(120s)
   recipe = Recipe {
@@ -154,8 +154,23 @@ test "the same holds for a mirror of a folder in a volume that has only just eno
   was = model.parse(recipe.image())
   pages = was.files.filter(file => file.name.starts_with("ddd/"))
   files = [pages[0], filled_file(pages[1].name, 600), filled_file("ddd/{"n".repeat(250)}/a", 1)]
-  expect was.free() == was.clusters_to_mirror(files, "ddd") < was.clusters_to_put(files)
+  expect was.free() == was.clusters_to_mirror(files) < was.clusters_to_put(files)
   Trial(recipe, :mirror(files, "ddd")).strike_each_write(each_fault())
+}
+
+// The deepest folder's record is appended after the catalog's last cluster.
+test "and for one that removes nothing, in the whole volume or in a folder that it has to make" {
+  set_time_limit(120s)
+  recipe = Recipe { clusters: 7, file_sizes: [700, 9], scatter_seed: 5 }
+  (was, long) = (model.parse(recipe.image()), "n".repeat(250))
+  top: Text? = if each(false, true) { "{long}/a/b" } else { none }
+  files: List<File> = match top {
+    some(folder) => [filled_file("{folder}/c", 1)]
+    none => [was.files[0], filled_file(was.files[1].name, 600), filled_file("a", 1)]
+  }
+
+  expect was.free() == was.clusters_to_mirror(files) < was.clusters_to_put(files)
+  Trial(recipe, :mirror(files, top)).strike_each_write(each_fault())
 }
 
 test "and for a mirror whose catalog takes several steps to change, and to close up" {
