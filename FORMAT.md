@@ -27,7 +27,7 @@ It takes 512 bytes. The backup is read only if the first copy isn't valid.
 | 80 | 60 | When updating, the cursor |
 | 140 | 8 | When mirroring, the offset in the old catalog at which records were appended |
 | 148 | 4 | When mirroring, 1 if it covers one folder, or 0 for the whole volume |
-| 152 | 4 + 8 | The place of that folder's record: a cluster, and an offset from the catalog's start |
+| 152 | 4 + 8 | The place of that folder's record: a cluster, and an offset from the catalog's start. A new folder's is among the appended ones |
 | 508 | 4 | The CRC-32 of the bytes before it |
 
 The copies are written one at a time, with a sync after each. The backup goes first, and takes the
@@ -94,10 +94,10 @@ journal has been replayed:
 Before its first step, a `put` writes the new catalog, and then its files in the catalog's order, into
 the lowest free clusters. It goes through phases 0, 1, 2 and 5, and a `remove` through 3, 4 and 5.
 
-A mirror that removes nothing is a plain `put`. Any other appends a record for each of the source's
-names to the old catalog: first the new names, and then the others in the catalog's order. They fill
-its last cluster and then the lowest free ones, and the files follow in the same order. A file whose
-bytes are unchanged isn't copied, and its record has the old contents. Its first step
+A mirror that removes nothing is a plain `put`, if there's room for one. Any other appends a record for
+each of the source's names to the old catalog: first the new names, and then the others in the catalog's
+order. They fill its last cluster and then the lowest free ones, and the files follow in the same order.
+A file whose bytes are unchanged isn't copied, and its record has the old contents. Its first step
 writes those that share a sector with the old records, and links the last cluster to the next. The
 cursor's old catalog includes them all. It goes through phases 0, 1, 2, 4 and 5, with these differences:
 - Phase 0 links the clusters that the old catalog gained, and phase 1 reads the old catalog. In both,

@@ -1,12 +1,7 @@
 # Notes
 
 ## Open questions
-- **Should a mirror stay all-or-nothing, even where that costs it room?** It does. The ticket counts the
-  removed files' clusters toward the room, but rule 8 forbids that for what's new from the source. If
-  it overwrote a removed file and was then interrupted, it could be neither undone nor finished without
-  its source. So new and changed files, and the source's names, need room that's free beforehand.
-- **Should a mirror go ahead whenever those fit?** It could. But the ticket only takes the removed
-  files' clusters off what `put` needs, so it refuses if that's still too many.
+None.
 
 ## Rules that must always hold
 1. Every file keeps its name and its exact bytes.
@@ -69,9 +64,7 @@
 - `put` needs free clusters for every file that it copies and for a whole new catalog, even if it
   changes nothing. With fewer, it says how many it lacks, and names a `--size` that's enough, unless
   the format has none. `remove` needs no free cluster.
-- A mirror needs as many as `put`, with its smaller catalog, less the clusters of the files that it
-  removes. But it never needs fewer than its new and changed files take, along with any that the old
-  catalog would gain from one more record for each of the source's names.
+- In the room that a mirror needs, the source's names include NAME and the folders above it.
 - A mirror counts a file as replaced even if its bytes are the same.
 - A file of no bytes is enough for a source to be mirrored, and the empty folders beside it are too.
 - A SOURCE that's a link is followed if it leads to a folder, and is otherwise refused.

@@ -47,9 +47,10 @@ lacks clusters, it names a `--size` to grow to.
 
 `put IMAGE SOURCE [--as NAME] --mirror` puts a folder, and also removes every file and folder that it
 lacks, from the folder NAME or else from the whole volume. It refuses a file, or a folder with no
-file at any depth. The removed files' clusters count toward the room that it needs, except for new and changed files and a
-record for each of the source's names. Those need room that's free already, so that an interrupted
-mirror can be undone. If it lacks that, grow the volume, or `remove` the largest old files first.
+file at any depth. It needs only the free clusters that its new and changed files take, and any that
+the catalog would gain from one more record for each of the source's names. The removed files make no
+room for those, so that an interrupted mirror can be undone. If it lacks some, grow the volume to the
+`--size` that it names, or `remove` the largest old files first.
 
 `remove IMAGE NAME` removes a file, or a folder with all that's in it, even if no cluster is free.
 NAME is a path from the volume's top, with no empty, `.` or `..` part. After `--as`, no part can be
@@ -74,8 +75,8 @@ Growing took about 1.2 MB of memory at every size, up to the format's limit of 4
 `put` writes its files and a new catalog into free clusters, where they change nothing. Then it links
 them and frees what they replace, in small steps whose journals fit beside the headers. `remove` frees
 its files and closes up the catalog in the same way. Start reading at src/update.stet and src/steps.stet.
-A mirror that removes anything (src/mirror.stet) copies only the files that differ, appends the source's
-records to the catalog, and closes that up as `remove` does.
+A mirror (src/mirror.stet) copies only the files that differ, appends the source's records to the
+catalog, and closes that up as `remove` does. If it removes nothing and has room, it's a plain `put`.
 
 A step rewrites 3 KB and takes three syncs, so a large change is as slow as the disk's syncs. In
 512-byte clusters, putting or removing 1 GB takes about 8,000 of them, and removing the first of
@@ -182,7 +183,8 @@ Of every command:
   the catalog, or that its journal fits. The plain reader checks generated and fragmented volumes,
   with growths in between, and the size that's named is grown to and tried.
 - That a mirror leaves just the source's names and bytes, keeps every file outside NAME, and needs the
-  clusters that NOTES.md says. It's checked in the same way, and on a volume with no free cluster.
+  clusters that it should. It's checked in the same way, and on volumes with just that many free, one
+  fewer, or none.
 - That they happen wholly or not at all. Small and long ones get a failure and a torn power cut at each
   write. Small ones also get a kill, and a second fault at each write of the recovery. A put or a
   mirror into a sparse image gets a failure at each write, and a host that fills up. Pairs of commands

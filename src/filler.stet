@@ -3,7 +3,7 @@
 
 import io
 import ./allocation { TableReader, page_entries, page_offset, page_size }
-import ./entries { Chain, no_chain }
+import ./entries { Chain, Entry, no_chain }
 import ./image { buffer_size, reads_agree }
 import ./layout { Count, Layout }
 import ./moves { Run, is_in_use }
@@ -25,6 +25,9 @@ pub fn Filler.skip(edit self, count: Size) {
   var left = count
   while left > 0 { left -= @next_run(left).length }
 }
+
+// Passes over one, and returns its number.
+pub fn Filler.next_cluster(edit self) -> Entry { @links.layout.first_number() + @next_run(1).first }
 
 // Has the host set aside this many free clusters, and the pages that have their entries. It syncs,
 // so that the space is safely theirs before anything is written there.

@@ -18,7 +18,7 @@ import ./source { gather, has_file }
 import ./update { Summary }
 
 // What the place that's mirrored has, and the source lacks.
-data Dropped { files: Size = 0, clusters: Size = 0, record_bytes: Size = 0 }
+data Dropped { files: Size = 0, record_bytes: Size = 0 }
 
 pub fn mirror_source(file: io.File, source: Path, as_name: Str?) -> Summary {
   // It can't resize the image, or make a file outside it.
@@ -31,24 +31,32 @@ pub fn mirror_source(file: io.File, source: Path, as_name: Str?) -> Summary {
   batch = Batch(file, header, gather(source, as_name, file.stat(), is_mirror: true))
   top: Name? = if as_name is some(name) { checked_name(name) } else { none }
   dropped = Dropped(file, header, batch, top)
-  if dropped.record_bytes == 0 { return batch.put(file, header, free) }
-
   (was, cluster_size) = (header.catalog, header.layout.cluster_size)
+
+  // A put takes fewer steps, if it has the room. With no catalog to append to, it needs no more.
+  if dropped.record_bytes == 0 and (batch.clusters(cluster_size) <= free or was.size == 0) {
+    return batch.put(file, header, free)
+  }
+
   appended = batch.items.map((name, _) => record_size(name.size)).sum()
   extended = Chain { ..was, size: was.size + appended }
   kept = Chain { ..was, size: batch.catalog_size - dropped.record_bytes }
   catalog_gain = extended.size.ceil_div(cluster_size) - was.size.ceil_div(cluster_size)
 
-  // The removed files count toward the room, but not for what's written before the update is
-  // committed. Until then it can only be undone, and they have to be whole.
+  // The removed files make no room. Until the update is committed it can only be undone, so they
+  // have to be whole.
   unchanged = unchanged_files(file, header, batch)
   not_copied = unchanged.map((_, contents) => contents.size.ceil_div(cluster_size)).sum()
   written = catalog_gain + batch.file_clusters - not_copied
-  as_put = kept.size.ceil_div(cluster_size) + batch.file_clusters
-  check_room(file, header, max(as_put - dropped.clusters, written), free)
+  check_room(file, header, written, free)
 
-  mirror = Mirror { appended_at: was.size, top: place_of(file, header, top) }
   last_cell = CatalogReader(file, header.layout).skip(start_of(was), was.size - cell_size)
+  top_at: Place? = match top {
+    some(name) if batch.existing.has(name) => place_of(file, header, name)
+    some(name) => appended_place_of(file, header, batch, last_cell, name)
+    none => none
+  }
+
   image.reserve(file, header.layout.cluster_offset(last_cell.cluster), cluster_size)
   reserve_lowest_free(file, header.layout, written)
 
@@ -60,7 +68,7 @@ pub fn mirror_source(file: io.File, source: Path, as_name: Str?) -> Summary {
     old_catalog: extended,
     chain: gained,
     other: Place { offset: batch.catalog_size },
-    mirror,
+    mirror: Mirror { appended_at: was.size, top: top_at },
   })
 
   Summary { ..batch.summary(update.count_free(file, finished)), removed: dropped.files }
@@ -71,7 +79,6 @@ fn Dropped.new(file: io.File, header: Header, batch: Batch, top: Name?) -> Dropp
   catalog.each_record(file, header, record => {
     if batch.items.has(record.name) or not is_within(record.name, top) { return }
     if record.kind is :file { dropped.files += 1 }
-    dropped.clusters += record.contents.size.ceil_div(header.layout.cluster_size)
     dropped.record_bytes += record_size(record.name.size)
   })
 
@@ -106,9 +113,8 @@ fn has_bytes(source: io.File, file: io.File, edit links: TableReader, contents: 
   })
 }
 
-// Finds the record of a folder that has something in it.
-fn place_of(file: io.File, header: Header, folder: Name?) -> Place? {
-  name = try folder
+// Finds the record of a name that the catalog has.
+fn place_of(file: io.File, header: Header, name: Name) -> Place {
   var records = CatalogReader(file, header.layout), place = start_of(header.catalog)
   while place.offset < header.catalog.size {
     (record, next) = records.record(place)
@@ -117,6 +123,29 @@ fn place_of(file: io.File, header: Header, folder: Name?) -> Place? {
   }
 
   fail Damage.bad_record
+}
+
+// Returns where a new name's record will be, once the clusters that the catalog gains are linked.
+fn appended_place_of(
+  file: io.File,
+  header: Header,
+  batch: Batch,
+  last_cell: Place,
+  name: Name,
+) -> Place {
+  var offset = header.catalog.size
+  for other, _ in batch.items {
+    if other == name { break }
+    if not batch.existing.has(other) { offset += record_size(other.size) }
+  }
+
+  cluster_size = header.layout.cluster_size
+  clusters_on = offset / cluster_size - last_cell.offset / cluster_size
+  if clusters_on == 0 { return Place { ..last_cell, offset } }
+
+  var filler = Filler(file, header.layout)
+  filler.skip(clusters_on - 1)
+  Place { cluster: filler.next_cluster(), offset }
 }
 
 // Returns the records to append: those of the new names, and then the rest in the catalog's order.

@@ -187,6 +187,17 @@ test "a volume with no free cluster is cleared out, if the files that stay are u
   expect mirror_and_check(volume().files.filter(file => not file.is_folder), none) == 6
 }
 
+// The record of ddd is misnamed, so ddd is new too, and yet there are files in it to keep.
+test "a mirror covers just the new folder, however many clusters on its record is appended" {
+  part = "x".repeat(each(1, 100, 255))
+  top = "ddd/{part}/{part}/{part}/{part}"
+  files = [filled_file("{top}/page", 1)]
+  fill_all_but(0)
+  fill_all_but(volume().clusters_to_mirror(files))
+  io.open_to_write("disk").write_at(volume().places[0].1 + cell_size, "eee")
+  expect mirror_and_check(files, top) == 0
+}
+
 test "a file that differs in one byte is copied, wherever that is and however the file lies" {
   (size, seed) = (600_000, [7].get(each(0, 1)))
   Fs.files["disk"] = Recipe { clusters: 2400, file_sizes: [size, 9], scatter_seed: seed }.image()

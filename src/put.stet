@@ -8,6 +8,7 @@ import ./damage { Damage }
 import ./entries { Chain, no_chain }
 import ./filler { Filler, reserve_lowest_free }
 import ./header { Cursor, Header }
+import ./layout { ClusterSize }
 import ./report { clusters }
 import ./source { Item, gather }
 import ./survey { size_that_adds }
@@ -48,12 +49,16 @@ pub fn put_source(file: io.File, source: Path, as_name: Str?) -> Summary {
   Batch(file, header, gather(source, as_name, file.stat())).put(file, header, free)
 }
 
+// How many free clusters a put needs.
+pub fn Batch.clusters(self, cluster_size: ClusterSize) -> Int {
+  @catalog_size.ceil_div(cluster_size) + @file_clusters
+}
+
 pub fn Batch.put(self, file: io.File, header: Header, free: Size) -> Summary {
-  catalog_clusters = @catalog_size.ceil_div(header.layout.cluster_size)
-  needed = catalog_clusters + @file_clusters
+  needed = @clusters(header.layout.cluster_size)
   check_room(file, header, needed, free)
   reserve_lowest_free(file, header.layout, needed)
-  finished = Header { ..header, catalog: @write(file, header, catalog_clusters) }
+  finished = Header { ..header, catalog: @write(file, header, needed - @file_clusters) }
   update.carry_out(file, finished, Cursor {
     phase: :link_catalog,
     old_catalog: header.catalog,

@@ -21,7 +21,9 @@ fn Command.run(self) {
     }
     :mirror(files, top) => {
       for source in files { Fs.files["new/{source.name}"] = source.contents }
-      mirror_source(file, if top is some(folder) { "new/{folder}" } else { "new" }, top)
+      var from: Path = "new"
+      if top is some(folder) { from = from.inside(folder) else panic("it's a plain path") }
+      mirror_source(file, from, top)
     }
   }
 }
