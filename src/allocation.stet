@@ -20,6 +20,10 @@ pub spec fn entry_in(disk: [u8], layout: Layout, slot: Int) -> Int {
   unpacked(disk, table_start, layout.width(), layout.retired + slot)
 }
 
+pub spec fn is_in_use(disk: [u8], layout: Layout, slot: Int) -> Bool {
+  entry_in(disk, layout, slot) != free
+}
+
 pub fn page_offset(layout: Layout, page: Page) -> Size {
   // The table may end partway through its last page.
   min(table_start + page * (page_entries / 8) * layout.width(), layout.table_end())

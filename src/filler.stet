@@ -2,11 +2,10 @@
 // volume stays as it was until an update's steps link them.
 
 import io
-import ./allocation { TableReader, page_entries, page_offset, page_size }
+import ./allocation { TableReader, is_in_use, page_entries, page_offset, page_size }
 import ./entries { Chain, Entry, no_chain }
 import ./image { buffer_size, reads_agree }
-import ./layout { Count, Layout }
-import ./moves { Run, is_in_use }
+import ./layout { Count, Layout, Run }
 
 pub type Filler {
   file: read io.File,

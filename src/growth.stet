@@ -6,13 +6,14 @@
 //    replayed, and a last change of the header forgets it.
 
 import io
-import ./changes { each_patch }
+import ./allocation { is_in_use }
 import ./entries { Chain }
+import ./growth_patches { each_patch }
 import ./header { Growth, Header, Journal }
 import ./image { reads_agree }
 import ./journal { Writer, replay }
-import ./layout { table_start }
-import ./moves { Moves, Run, is_in_use, used_below }
+import ./layout { Run, table_start }
+import ./moves { Moves, used_below }
 import ./plan { Plan }
 import ./survey { Job, Work }
 

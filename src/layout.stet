@@ -21,6 +21,9 @@ pub data Layout {
   cluster_count: Count,
 } where is_possible(cluster_size, table_clusters, retired, cluster_count)
 
+// Some neighboring slots.
+pub data Run { first: Count, length: Count }
+
 // Whether every number fits in an entry, and has an entry in the table.
 pub fn is_possible(
   cluster_size: ClusterSize,

@@ -98,7 +98,7 @@ fn grow(path: Path, size: Size?, edit output: Output) {
   work = survey(file, header, size)
   show_forecast(header.layout, work)
   moved = growth.carry_out(file, header, work)
-  output.add("done:      moved {report.clusters(moved)}")
+  output.add("done:      moved {report.clusters_text(moved)}")
 }
 
 fn show_forecast(layout: Layout, work: Work) {
@@ -118,7 +118,7 @@ fn list(path: Path, edit output: Output) {
   header = image.read_settled_header(file)
   output.add(report.describe(header.layout))
   catalog.each_record(file, header, record => output.add(report.listing(record)))
-  output.add("{report.clusters(soundness.verify(file, header))} in use")
+  output.add("{report.clusters_text(soundness.verify(file, header))} in use")
 }
 
 fn extract(path: Path, folder: Path, edit output: Output) {

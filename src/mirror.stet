@@ -34,7 +34,7 @@ pub fn mirror_source(file: io.File, source: Path, as_name: Str?) -> Summary {
   (was, cluster_size) = (header.catalog, header.layout.cluster_size)
 
   // A put takes fewer steps, if it has the room. With no catalog to append to, it needs no more.
-  if dropped.record_bytes == 0 and (batch.clusters(cluster_size) <= free or was.size == 0) {
+  if dropped.record_bytes == 0 and (batch.clusters_to_put(cluster_size) <= free or was.size == 0) {
     return batch.put(file, header, free)
   }
 

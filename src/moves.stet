@@ -2,15 +2,10 @@
 // ones.
 
 import io
-import ./allocation { TableReader, entry_in }
-import ./entries { free }
+import ./allocation { TableReader, is_in_use }
 import ./image { buffer_size, reads_agree }
-import ./layout { Count, Layout }
+import ./layout { Count, Layout, Run }
 import ./plan { Plan }
-
-pub spec fn is_in_use(disk: [u8], layout: Layout, slot: Int) -> Bool {
-  entry_in(disk, layout, slot) != free
-}
 
 // How many of the first `end` slots are in use.
 pub spec fn used_below(disk: [u8], layout: Layout, end: Int) -> Int {
@@ -20,9 +15,6 @@ pub spec fn used_below(disk: [u8], layout: Layout, end: Int) -> Int {
 
   range_list(0, end).count(slot => is_in_use(disk, layout, slot))
 }
-
-// Neighboring slots of the source's, whose clusters fit in a buffer together.
-pub data Run { first: Count, length: Count }
 
 // Walks through the displaced slots.
 pub type Moves { links: TableReader, pub readonly plan: Plan, pub readonly next_slot: Count }
@@ -39,6 +31,7 @@ pub fn Moves.new(file: io.File, plan: Plan, first_slot: Count = 0) -> Moves {
   Moves { links: TableReader(file, plan.source), plan, next_slot: first_slot }
 }
 
+// Returns the next of the source's slots that have to move, as many as fit in a buffer together.
 pub fn Moves.next_run(edit self) -> Run? {
   claim @plan == old @plan
   claim if succeeds {

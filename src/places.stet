@@ -11,8 +11,9 @@ import ./layout { Layout }
 
 pub fn start_of(catalog: Chain) -> Place { Place { cluster: catalog.first } }
 
-// A cursor comes from the image, so its clusters are checked as links are.
-pub fn checked(layout: Layout, number: Entry) -> Entry {
+// Returns the number, or fails if the volume has no such cluster. A cursor comes from the image, so
+// it's trusted no more than a link.
+pub fn cluster_in_volume(layout: Layout, number: Entry) -> Entry {
   if not layout.has_cluster(number) { fail Damage.broken_chain }
   number
 }
@@ -20,7 +21,8 @@ pub fn checked(layout: Layout, number: Entry) -> Entry {
 // Returns where on the disk the cell at this place lies.
 pub fn cell_offset(layout: Layout, place: Place) -> Size {
   if place.offset % cell_size != 0 { fail Damage.bad_record }
-  layout.cluster_offset(checked(layout, place.cluster)) + place.offset % layout.cluster_size
+  layout.cluster_offset(cluster_in_volume(layout, place.cluster))
+    + place.offset % layout.cluster_size
 }
 
 pub type CatalogReader {
@@ -40,7 +42,7 @@ pub fn CatalogReader.skip(edit self, place: Place, bytes: Size) -> Place {
   offset = place.offset + bytes
   var cluster = place.cluster
   for _ in place.offset / layout.cluster_size..offset / layout.cluster_size {
-    cluster = @links.entry(checked(layout, cluster))
+    cluster = @links.entry(cluster_in_volume(layout, cluster))
   }
 
   Place { cluster, offset }

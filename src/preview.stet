@@ -1,7 +1,7 @@
 // Works out what each strategy would cost, and picks the cheaper.
 
 import io
-import ./changes { each_patch }
+import ./growth_patches { each_patch }
 import ./header { Header }
 import ./image { reads_agree }
 import ./journal

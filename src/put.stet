@@ -9,7 +9,7 @@ import ./entries { Chain, no_chain }
 import ./filler { Filler, reserve_lowest_free }
 import ./header { Cursor, Header }
 import ./layout { ClusterSize }
-import ./report { clusters }
+import ./report { clusters_text }
 import ./source { Item, gather }
 import ./survey { size_that_adds }
 import ./update { Summary }
@@ -22,7 +22,7 @@ pub Refusal is Shown {
       :is_folder(name) => "{name} is a folder in the volume, so a file can't be put there"
       :is_file(name) => "{name} is a file in the volume, so a folder can't be put there"
       :no_room(lacking, disk_size) => {
-        shortfall = system.unquoted_line(clusters(lacking))
+        shortfall = system.unquoted_line(clusters_text(lacking))
         match disk_size {
           some(size) =>
             "the volume lacks {shortfall} for this, so first run grow with --size {size}"
@@ -50,12 +50,12 @@ pub fn put_source(file: io.File, source: Path, as_name: Str?) -> Summary {
 }
 
 // How many free clusters a put needs.
-pub fn Batch.clusters(self, cluster_size: ClusterSize) -> Int {
+pub fn Batch.clusters_to_put(self, cluster_size: ClusterSize) -> Int {
   @catalog_size.ceil_div(cluster_size) + @file_clusters
 }
 
 pub fn Batch.put(self, file: io.File, header: Header, free: Size) -> Summary {
-  needed = @clusters(header.layout.cluster_size)
+  needed = @clusters_to_put(header.layout.cluster_size)
   check_room(file, header, needed, free)
   reserve_lowest_free(file, header.layout, needed)
   finished = Header { ..header, catalog: @write(file, header, needed - @file_clusters) }

@@ -8,10 +8,10 @@ import ./preview { Option }
 import ./survey { Work }
 import ./update { Summary }
 
-pub fn clusters(count: Int) -> Text { count.with_noun("cluster", "clusters") }
+pub fn clusters_text(count: Int) -> Text { count.with_noun("cluster", "clusters") }
 
 pub fn describe(layout: Layout) -> Text {
-  "{clusters(layout.cluster_count)} of {layout.cluster_size} bytes, "
+  "{clusters_text(layout.cluster_count)} of {layout.cluster_size} bytes, "
     + "with {layout.width()}-bit entries"
 }
 
@@ -28,7 +28,7 @@ fn printable(name: Name) -> Text { printf.replace_control_chars(system.decode_fi
 
 pub fn summary(done: Summary) -> Text {
   "files:     {done.added.with_commas()} added, {done.replaced.with_commas()} replaced, "
-    + "{done.removed.with_commas()} removed\nfree:      {clusters(done.free)}"
+    + "{done.removed.with_commas()} removed\nfree:      {clusters_text(done.free)}"
 }
 
 pub fn forecast(layout: Layout, work: Work) -> Text {
@@ -38,12 +38,12 @@ pub fn forecast(layout: Layout, work: Work) -> Text {
       "plan:      call off the interrupted growth, since this size has no room for another cluster",
     ]
     :finish(growth, _) => [
-      "plan:      finish the interrupted growth, which has moved {clusters(growth.moved)}",
+      "plan:      finish the interrupted growth, which has moved {clusters_text(growth.moved)}",
     ]
     :grow(job) => [
       "evacuate:  {describe_option(job.preview.evacuate)}",
       "renumber:  {describe_option(job.preview.renumber)}",
-      "plan:      {job.chosen.strategy.name}, moving {clusters(job.chosen.moved)}"
+      "plan:      {job.chosen.strategy.name}, moving {clusters_text(job.chosen.moved)}"
         + describe_progress(job.progress.moved),
     ]
   }
@@ -63,8 +63,8 @@ fn describe_option(option: Option) -> Text {
   match option {
     :possible(estimate) => {
       target = estimate.plan.target
-      "moves {clusters(estimate.moved)} and writes {estimate.cost.with_commas()} bytes, "
-        + "for {clusters(target.cluster_count)} with {target.width()}-bit entries"
+      "moves {clusters_text(estimate.moved)} and writes {estimate.cost.with_commas()} bytes, "
+        + "for {clusters_text(target.cluster_count)} with {target.width()}-bit entries"
     }
     :no_layout => "not possible on a disk of this size"
     :no_room_for_journal => "not possible, since the added space can't hold its journal"

@@ -10,7 +10,7 @@ import ./damage { Damage }
 import ./draft { Draft, Full }
 import ./entries { Chain, Entry, end_of_chain, free, no_chain }
 import ./header { Cursor, Header, Mirror, Place }
-import ./places { CatalogReader, cell_offset, checked, start_of }
+import ./places { CatalogReader, cell_offset, cluster_in_volume, start_of }
 
 // What a removed record has in place of its first cluster. No other record has that.
 const removed_mark = 0
@@ -69,7 +69,7 @@ fn Step.link_first(edit self, chain: Chain) -> Chain {
   layout = @header.layout
   var next = end_of_chain
   if chain.size > layout.cluster_size {
-    slot = checked(layout, chain.first) - layout.first_number()
+    slot = cluster_in_volume(layout, chain.first) - layout.first_number()
     next = layout.first_number() + (@links.next_free(slot + 1) else fail Damage.broken_chain)
   }
 
@@ -78,14 +78,14 @@ fn Step.link_first(edit self, chain: Chain) -> Chain {
 
 // Returns the rest of the chain.
 fn Step.free_first(edit self, chain: Chain) -> Chain {
-  next = @links.entry(checked(@header.layout, chain.first))
+  next = @links.entry(cluster_in_volume(@header.layout, chain.first))
   @relink_first(chain, entry: free, next: next)
 }
 
 // Gives a chain's first cluster this entry, and returns the rest, which starts at `next`.
 fn Step.relink_first(edit self, chain: Chain, entry: Entry, next: Entry) -> Chain {
   layout = @header.layout
-  @draft.set_entry(layout, checked(layout, chain.first), entry)
+  @draft.set_entry(layout, cluster_in_volume(layout, chain.first), entry)
   Chain { first: next, size: max(chain.size - layout.cluster_size, 0) }
 }
 
@@ -99,8 +99,8 @@ fn Step.find_unlinked(edit self, cursor: Cursor) -> Cursor {
   }
 
   (head, next) = @records.head(cursor.next)
-  is_new =
-    head.contents.size > 0 and @links.entry(checked(@header.layout, head.contents.first)) == free
+  is_new = head.contents.size > 0
+    and @links.entry(cluster_in_volume(@header.layout, head.contents.first)) == free
   Cursor { ..cursor, next, chain: if is_new { head.contents } else { no_chain } }
 }
 
@@ -199,7 +199,7 @@ fn Step.end_catalog(edit self, cursor: Cursor) -> Cursor {
 
   last =
     @records.skip(start_of(old_catalog), (kept - 1) / layout.cluster_size * layout.cluster_size)
-  next = @links.entry(checked(layout, last.cluster))
+  next = @links.entry(cluster_in_volume(layout, last.cluster))
   tail = Chain { first: last.cluster, size: old_catalog.size - last.offset }
   Cursor {
     ..cursor,

@@ -1,4 +1,4 @@
-// What a plan changes in the table and the catalog. The preview counts these patches, and growth
+// The patches that a growth makes to the table and the catalog. The preview counts them, and growth
 // makes the very same ones.
 
 import io
