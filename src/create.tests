@@ -1,3 +1,4 @@
+import file_details
 import system { FakeDisk }
 import ./model { File }
 
@@ -19,4 +20,13 @@ test "the plain reader finds just the files and folders that were copied in" {
 
   create_volume("disk", 1 << 20, each(512, 65_536), "site")
   expect model.parse(io.read("disk")).files == expected
+}
+
+test "of a link and a file that doesn't fit, the first by name is the one that's refused" {
+  Fs.files["site/large"] = List.filled(20_000, u8(1))
+  file_details.make_symlink("large", "site/shortcut")
+  expect create_volume("disk", 16 << 10, 512, "site") fails Refusal.does_not_fit
+
+  file_details.make_symlink("large", "site/alias")
+  expect create_volume("disk", 16 << 10, 512, "site") fails source.Refusal.special_file("alias")
 }

@@ -5,7 +5,6 @@
 import io
 import ./allocation { TableReader }
 import ./catalog { Name, Record, cell_size, is_within, record_size }
-import ./create { checked_name }
 import ./damage { Damage }
 import ./draft { Draft }
 import ./entries { Chain }
@@ -14,7 +13,7 @@ import ./header { Cursor, Header, Mirror, Place, sector_size }
 import ./image
 import ./places { CatalogReader, cell_offset, start_of }
 import ./put { Batch, check_room, write_item }
-import ./source { gather, has_file }
+import ./source { checked_name, gather, has_file }
 import ./update { Summary }
 
 // What the place that's mirrored has, and the source lacks.

@@ -10,7 +10,7 @@ import ./filler { Filler, reserve_lowest_free }
 import ./header { Cursor, Header }
 import ./layout { ClusterSize }
 import ./report { clusters_text }
-import ./source { Item, gather }
+import ./source { Item, gather, read_checking_size_and_time }
 import ./survey { size_that_adds }
 import ./update { Summary }
 
@@ -132,14 +132,6 @@ pub fn write_item(name: Name, item: Item, edit files: Filler) -> Record {
 }
 
 fn copy_in(path: Path, size: Int, edit filler: Filler) -> Chain {
-  source = io.open(path)
-  var copied = 0
-  source.fail_if_changed(() => source.read_with(chunk => {
-    if chunk.size > size - copied { fail source.error(:changed) }
-    filler.add(chunk)
-    copied += chunk.size
-  }))
-
-  if copied < size { fail source.error(:changed) }
+  read_checking_size_and_time(path, size, (_, chunk) => filler.add(chunk))
   filler.finish()
 }
