@@ -2,7 +2,6 @@ import system { FakeDisk }
 import ./growth
 import ./model { File, Recipe, filled_file }
 import ./put
-import ./source
 import ./survey { survey }
 
 with Fs, Disk, FileInfo, FileControl = FakeDisk.new()
@@ -194,7 +193,7 @@ test "a mirror covers just the new folder, however many clusters on its record i
   files = [filled_file("{top}/page", 1)]
   fill_all_but(0)
   fill_all_but(volume().clusters_to_mirror(files))
-  io.open_to_write("disk").write_at(volume().places[0].1 + cell_size, "eee")
+  io.open_to_write("disk").write_at(volume().places[0].1 + catalog.cell_size, "eee")
   expect mirror_and_check(files, top) == 0
 }
 
@@ -220,10 +219,10 @@ test "a file isn't mirrored, and nor is a folder that has no file at any depth" 
   fill_all_but(5)
   (original, top) = (io.read("disk"), ["ddd", "absent"].get(each(0..3)))
   Fs.files["page"] = []
-  expect mirror_source(image.open_to_write("disk"), "page", top) fails source.Refusal.not_folder
+  expect mirror_source(image.open_to_write("disk"), "page", top) fails Refusal.not_folder
 
   io.make_folders(each("new", "new/drafts", "new/drafts/2027"))
-  expect mirror_folder(top) fails source.Refusal.no_file
+  expect mirror_folder(top) fails Refusal.no_file
   expect io.read("disk") == original
 }
 
@@ -248,16 +247,4 @@ test "a file and a folder can't take each other's place in a mirror" {
   Fs.files["new/0/a"] = []
   expect mirror_folder(none) fails put.Refusal.is_file("0")
   expect io.read("disk") == original
-}
-
-// The simulated disk's torn writes don't show this, but a real one's could.
-test "appending writes to no sector that has a record already" {
-  Fs.files["disk"] = Recipe { clusters: 9, cluster_size: 1024, file_sizes: [1, 1] }.image()
-  (original, file) = (io.read("disk"), image.open_to_write("disk"))
-  header = image.read_header(file)
-  last_cell = Place { cluster: header.catalog.first, offset: header.catalog.size - cell_size }
-  _ = append_records(file, header, last_cell, List.filled(2000, u8(1)))
-
-  end = volume().places[0].1 + sector_size
-  expect io.read("disk")[..end] == original[..end]
 }

@@ -8,7 +8,7 @@ import ./tree
 
 pub type Item = folder | file(path: Path, size: Int)
 
-pub type Refusal = special_file(Text) | long_name(Text) | holds_image | not_folder | no_file
+pub type Refusal = special_file(Text) | long_name(Text) | holds_image
 
 pub Refusal is Shown {
   fn text(self) -> LogLine {
@@ -16,8 +16,6 @@ pub Refusal is Shown {
       :special_file(name) => "{name} is neither a plain file nor a folder"
       :long_name(name) => "the path {name} is longer than {max_name_size} bytes"
       :holds_image => "the source is the image, or holds it"
-      :not_folder => "the source is a file, and only a folder can be mirrored"
-      :no_file => "the source has no file in it, so it isn't mirrored"
     }
   }
 }
@@ -35,31 +33,33 @@ pub fn checked_name(name: Str) -> Name {
 }
 
 // Returns the folders that `as_name` needs, and then the rest in the order that create gives them.
-pub fn gather(
-  source: Path,
-  as_name: Str?,
-  image: io.Stat,
-  is_mirror: Bool = false,
-) -> Map<Name, Item> {
+pub fn gather(source: Path, as_name: Str?, image: io.Stat) -> Map<Name, Item> {
   claim never uses files except [files.read]
-  claim if succeeds and is_mirror { has_file(result) }
 
+  stat = stat_of_source(source)
+  if stat.kind is :folder { return gather_folder(source, as_name, image) }
+
+  own_name = source.name() else panic("a file's path ends in its name")
+  name: Text = as_name else system.decode_file_name(own_name.bytes)
+  var items = folders_above(checked_name(name))
+  items[checked_name(name)] = item_of(io.WalkEntry { name, path: source, stat }, image)
+  items
+}
+
+// Fails unless the source is a folder or a plain file. As in create, a link is only followed if
+// it's the folder to copy from.
+pub fn stat_of_source(source: Path) -> io.Stat {
   stat = io.stat(source) else fail io.error(source, :missing)
-  if stat.kind is not :folder {
-    // As in create, a link is only followed if it's the folder to copy from.
-    if stat.kind is not :file or file_details.metadata(source, follow: false)?.kind == :link {
-      fail Refusal.special_file(source.display())
-    }
-
-    if is_mirror { fail Refusal.not_folder }
-
-    own_name = source.name() else panic("a file's path ends in its name")
-    name: Text = as_name else system.decode_file_name(own_name.bytes)
-    var items = folders_above(checked_name(name))
-    items[checked_name(name)] = item_of(io.WalkEntry { name, path: source, stat }, image)
-    return items
+  if stat.kind is :folder { return stat }
+  if stat.kind is not :file or file_details.metadata(source, follow: false)?.kind == :link {
+    fail Refusal.special_file(source.display())
   }
 
+  stat
+}
+
+// What `gather` returns for a source that's a folder.
+pub fn gather_folder(source: Path, as_name: Str?, image: io.Stat) -> Map<Name, Item> {
   var items = Map<Name, Item>(), prefix = ""
   if as_name is some(top) {
     items = folders_above(checked_name(top))
@@ -71,11 +71,8 @@ pub fn gather(
     items[checked_name(prefix + entry.name)] = item_of(entry, image)
   }
 
-  if is_mirror and not has_file(items) { fail Refusal.no_file }
   items
 }
-
-pub fn has_file(items: Map<Name, Item>) -> Bool { items.any((_, item) => item is :file(..)) }
 
 fn folders_above(name: Name) -> Map<Name, Item> {
   var folders = Map<Name, Item>()
