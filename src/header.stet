@@ -16,6 +16,9 @@ const checksum_at = sector_size - 4
 pub data Header { layout: Layout, catalog: Chain, growth: Growth? = none, update: Update? = none }
   where growth is none or update is none
 
+// The kinds of unfinished work. The header stores each as its position here, counting from 0.
+type Unfinished = nothing | moving | patching | update | mirror
+
 // A growth that has begun and not finished.
 pub data Growth { disk_size: Size, moved: Size, stage: Stage }
 
@@ -95,8 +98,8 @@ fn Header.fields(self) -> Sector {
   sector.store_le32(20, u32(@layout.cluster_count))
   sector.store_le32(24, u32(@catalog.first))
   sector.store_le64(28, u64(@catalog.size))
+  sector.store_le32(36, u32(Int(@unfinished())))
   if @update is some(update) {
-    sector.store_le32(36, if update.cursor.mirror is none { 3 } else { 4 })
     store_journal(edit sector, update.journal)
     store_cursor(edit sector, update.cursor)
     return sector
@@ -106,15 +109,17 @@ fn Header.fields(self) -> Sector {
 
   sector.store_le64(40, u64(growth.disk_size))
   sector.store_le64(48, u64(growth.moved))
-  match growth.stage {
-    :moving => sector.store_le32(36, 1)
-    :patching(journal) => {
-      sector.store_le32(36, 2)
-      store_journal(edit sector, journal)
-    }
+  if growth.stage is :patching(journal) { store_journal(edit sector, journal) }
+  sector
+}
+
+fn Header.unfinished(self) -> Unfinished {
+  if @update is some(update) {
+    return if update.cursor.mirror is none { :update } else { :mirror }
   }
 
-  sector
+  growth = @growth else return :nothing
+  if growth.stage is :moving { :moving } else { :patching }
 }
 
 fn store_journal(edit sector: Sector, journal: Journal) {
@@ -156,19 +161,20 @@ fn from_fields(sector: Sector) -> Header? {
     catalog: Chain { first: sector.load_le32(24), size: try size_at(sector, 28) },
   }
 
-  stage: Stage = match sector.load_le32(36) {
-    0 => return header
-    1 => :moving
-    2 => :patching(try journal_in(sector))
-    3 | 4 => {
-      update = Update { cursor: try cursor_in(sector), journal: try journal_in(sector) }
-      return Header { ..header, update }
+  match try Unfinished.all.get(sector.load_le32(36)) {
+    :nothing => header
+    :moving => Header { ..header, growth: try growth_in(sector, :moving) }
+    :patching => Header {
+      ..header,
+      growth: try growth_in(sector, :patching(try journal_in(sector))),
     }
-    else => return none
+    :update => Header { ..header, update: try update_in(sector, none) }
+    :mirror => Header { ..header, update: try update_in(sector, try mirror_in(sector)) }
   }
+}
 
-  growth = Growth { disk_size: try size_at(sector, 40), moved: try size_at(sector, 48), stage }
-  Header { ..header, growth }
+fn growth_in(sector: Sector, stage: Stage) -> Growth? {
+  Growth { disk_size: try size_at(sector, 40), moved: try size_at(sector, 48), stage }
 }
 
 fn journal_in(sector: Sector) -> Journal? {
@@ -179,16 +185,18 @@ fn journal_in(sector: Sector) -> Journal? {
   }
 }
 
-fn cursor_in(sector: Sector) -> Cursor? {
-  Cursor {
+fn update_in(sector: Sector, mirror: Mirror?) -> Update? {
+  cursor = Cursor {
     phase: try Phase.all.get(sector.load_le32(80)),
     old_catalog: Chain { first: sector.load_le32(84), size: try size_at(sector, 88) },
     chain: Chain { first: sector.load_le32(96), size: try size_at(sector, 100) },
     next: Place { cluster: sector.load_le32(108), offset: try size_at(sector, 112) },
     other: Place { cluster: sector.load_le32(120), offset: try size_at(sector, 124) },
     copying: try size_at(sector, 132),
-    mirror: if sector.load_le32(36) == 4 { try mirror_in(sector) } else { none },
+    mirror,
   }
+
+  Update { cursor, journal: try journal_in(sector) }
 }
 
 fn mirror_in(sector: Sector) -> Mirror? {

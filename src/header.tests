@@ -18,6 +18,17 @@ test "a mirror has a stage of its own, so that an older program can't finish it 
   expect Header { ..sample(), update }.encode().load_le32(36) == stage
 }
 
+test "a growth's stages have the numbers that FORMAT.md gives, and an unknown one is refused" {
+  journal = Journal { start: 512, size: 0, checksum: 0 }
+  (stage, number) = each((Stage.moving, 1), (Stage.patching(journal), 2))
+  var sector = Header { ..sample(), growth: Growth { disk_size: 9, moved: 0, stage } }.encode()
+  expect sector.load_le32(36) == number and sample().encode().load_le32(36) == 0
+
+  sector.store_le32(36, 5)
+  sector.store_le32(checksum_at, checksum(sector))
+  expect Header.decode(sector) is none
+}
+
 test "a header with any byte changed is refused" {
   var sector = sample().encode()
   sector[each(0..sector_size)] ^= 1
