@@ -80,7 +80,7 @@ then a header that names it, and then it's replayed.
 
 The first such header commits the update. From then on, the header has the catalog that the update
 will leave, and the volume can't be read until it's finished. The cursor says where to go on once the
-journal has been replayed:
+journal has been replayed. A phase ignores the fields that it doesn't use, whatever they hold:
 
 | Offset | Bytes | Field |
 |-:|-:|-|

@@ -4,11 +4,12 @@
 
 import io
 import ./catalog { Name, Record, cell_size, record_size }
+import ./cursor { Cursor, Mirror, Place }
 import ./damage { Damage }
 import ./draft { Draft }
 import ./entries { Chain }
 import ./filler { Filler, reserve_lowest_free }
-import ./header { Cursor, Header, Mirror, Place, sector_size }
+import ./header { Header, sector_size }
 import ./image
 import ./places { CatalogReader, cell_offset, start_of }
 import ./put { Batch, write_item }
@@ -47,12 +48,11 @@ pub fn Append.write(self, top: Name?) -> (Draft, Cursor) {
   image.reserve(@file, layout.cluster_offset(last_cell.cluster), layout.cluster_size)
   reserve_lowest_free(@file, layout, @clusters_needed())
   (first_step, gained) = append_records(@file, @header, last_cell, @write_files())
+  mirror = Mirror { appended_at: catalog.size, top: top_at }
   start = Cursor {
-    phase: :link_catalog,
     old_catalog: Chain { ..catalog, size: catalog.size + @records_size() },
     chain: gained,
-    other: Place { offset: @batch.catalog_size },
-    mirror: Mirror { appended_at: catalog.size, top: top_at },
+    progress: :mirror(mirror, :link_catalog(new_names_end: @batch.catalog_size)),
   }
 
   (first_step, start)

@@ -3,7 +3,8 @@
 must not panic
 
 import crc
-import ./entries { Chain, Entry, end_of_chain, no_chain }
+import ./cursor { Cursor, Mirror, Place, StoredProgress }
+import ./entries { Chain }
 import ./layout { ClusterSize, Count, Layout, is_possible }
 
 pub const sector_size = 512
@@ -32,35 +33,6 @@ pub data Journal { start: Size, size: Size, checksum: u32 }
 // A put or a remove that has begun and not finished. The header has the catalog that it will leave.
 // The journal holds its latest step, and the cursor says where the next one starts.
 pub data Update { cursor: Cursor, journal: Journal }
-
-// FORMAT.md says what each phase does, and what its two places are.
-pub type Phase =
-  | link_catalog
-  | link_files
-  | free_replaced
-  | free_removed
-  | close_gaps
-  | free_catalog
-  | done
-
-pub data Cursor {
-  phase: Phase,
-  old_catalog: Chain,
-  chain: Chain = no_chain,  // the rest of the chain that's being linked or freed
-  next: Place = Place {},   // how far the phase has read in its catalog
-  other: Place = Place {},
-  copying: Size = 0,  // how many bytes are left of the record that's being moved
-  mirror: Mirror? = none,
-}
-
-// A mirror appends the source's records to the old catalog, so the cursor's has those too.
-pub data Mirror {
-  appended_at: Size,
-  top: Place?,  // the record of the folder that's mirrored, unless it's the whole volume
-}
-
-// An offset in a catalog, and the cluster that holds it.
-pub data Place { cluster: Entry = end_of_chain, offset: Size = 0 }
 
 pub fn Header.encode(self, repair_bit: Bool = false) -> Sector {
   claim Header.decode(result) == self
@@ -102,6 +74,11 @@ fn Header.fields(self) -> Sector {
   if @update is some(update) {
     store_journal(edit sector, update.journal)
     store_cursor(edit sector, update.cursor)
+    spec stored = update.cursor.progress.stored()
+    prove stored_progress_in(sector, stored.mirror) == stored
+    prove stored.mirror is none or mirror_in(sector) == stored.mirror
+    prove journal_in(sector) == update.journal
+    prove update_in(sector, stored.mirror) == update
     return sector
   }
 
@@ -115,7 +92,7 @@ fn Header.fields(self) -> Sector {
 
 fn Header.unfinished(self) -> Unfinished {
   if @update is some(update) {
-    return if update.cursor.mirror is none { :update } else { :mirror }
+    return if update.cursor.progress is :plain(_) { :update } else { :mirror }
   }
 
   growth = @growth else return :nothing
@@ -129,17 +106,18 @@ fn store_journal(edit sector: Sector, journal: Journal) {
 }
 
 fn store_cursor(edit sector: Sector, cursor: Cursor) {
-  sector.store_le32(80, u32(Int(cursor.phase)))
+  stored = cursor.progress.stored()
+  sector.store_le32(80, stored.phase)
   sector.store_le32(84, u32(cursor.old_catalog.first))
   sector.store_le64(88, u64(cursor.old_catalog.size))
   sector.store_le32(96, u32(cursor.chain.first))
   sector.store_le64(100, u64(cursor.chain.size))
-  sector.store_le32(108, u32(cursor.next.cluster))
-  sector.store_le64(112, u64(cursor.next.offset))
-  sector.store_le32(120, u32(cursor.other.cluster))
-  sector.store_le64(124, u64(cursor.other.offset))
-  sector.store_le64(132, u64(cursor.copying))
-  mirror = cursor.mirror else return
+  sector.store_le32(108, u32(stored.next.cluster))
+  sector.store_le64(112, u64(stored.next.offset))
+  sector.store_le32(120, u32(stored.other.cluster))
+  sector.store_le64(124, u64(stored.other.offset))
+  sector.store_le64(132, u64(stored.copying))
+  mirror = stored.mirror else return
 
   sector.store_le64(140, u64(mirror.appended_at))
   top = mirror.top else return
@@ -186,17 +164,24 @@ fn journal_in(sector: Sector) -> Journal? {
 }
 
 fn update_in(sector: Sector, mirror: Mirror?) -> Update? {
+  stored = try stored_progress_in(sector, mirror)
   cursor = Cursor {
-    phase: try Phase.all.get(sector.load_le32(80)),
     old_catalog: Chain { first: sector.load_le32(84), size: try size_at(sector, 88) },
     chain: Chain { first: sector.load_le32(96), size: try size_at(sector, 100) },
+    progress: try stored.progress(),
+  }
+
+  Update { cursor, journal: try journal_in(sector) }
+}
+
+fn stored_progress_in(sector: Sector, mirror: Mirror?) -> StoredProgress? {
+  StoredProgress {
+    phase: sector.load_le32(80),
     next: Place { cluster: sector.load_le32(108), offset: try size_at(sector, 112) },
     other: Place { cluster: sector.load_le32(120), offset: try size_at(sector, 124) },
     copying: try size_at(sector, 132),
     mirror,
   }
-
-  Update { cursor, journal: try journal_in(sector) }
 }
 
 fn mirror_in(sector: Sector) -> Mirror? {

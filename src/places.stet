@@ -3,9 +3,10 @@
 import io
 import ./allocation { TableReader }
 import ./catalog { Head, Record, cell_size, record_size }
+import ./cursor { Place }
 import ./damage { Damage }
 import ./entries { Chain, Entry }
-import ./header { Place, Sector, sector_size }
+import ./header { Sector, sector_size }
 import ./image
 import ./layout { Layout }
 

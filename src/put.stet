@@ -3,11 +3,12 @@
 
 import io
 import system
-import ./catalog { Kind, Name, Record, record_size }
+import ./catalog { Name, Record, record_size }
+import ./cursor { Cursor }
 import ./damage { Damage }
 import ./entries { Chain, no_chain }
 import ./filler { Filler, reserve_lowest_free }
-import ./header { Cursor, Header }
+import ./header { Header }
 import ./layout { ClusterSize }
 import ./report { clusters_text }
 import ./source { Item, gather, read_checking_size_and_time }
@@ -60,9 +61,9 @@ pub fn Batch.put(self, file: io.File, header: Header, free: Size) -> Summary {
   reserve_lowest_free(file, header.layout, needed)
   finished = Header { ..header, catalog: @write(file, header, needed - @file_clusters) }
   update.carry_out(file, finished, Cursor {
-    phase: :link_catalog,
     old_catalog: header.catalog,
     chain: finished.catalog,
+    progress: :plain(:link_catalog),
   })
 
   @summary(update.count_free(file, finished))

@@ -3,8 +3,9 @@
 import io
 import system
 import ./catalog { is_at_or_below, record_size }
+import ./cursor { Cursor }
 import ./entries { Chain, no_chain }
-import ./header { Cursor, Header }
+import ./header { Header }
 import ./places { CatalogReader, start_of }
 import ./update { Summary }
 
@@ -39,13 +40,8 @@ pub fn remove_name(file: io.File, name: [u8]) -> Summary {
   at = named_at else fail Refusal.missing(system.decode_file_name(name))
   var records = CatalogReader(file, header.layout)
   next = start_of(header.catalog)
-  start = Cursor {
-    phase: :free_removed,
-    old_catalog: header.catalog,
-    next,
-    other: records.skip(next, at),
-  }
-
+  named = records.skip(next, at)
+  start = Cursor { old_catalog: header.catalog, progress: :plain(:free_removed(next, named)) }
   finished = Header {
     ..header,
     catalog: if kept == 0 { no_chain } else { Chain { ..header.catalog, size: kept } },

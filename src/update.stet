@@ -2,9 +2,10 @@
 // is saved as a journal, named by the header, and only then made.
 
 import io
+import ./cursor { Cursor }
 import ./damage { Damage }
 import ./draft { Draft }
-import ./header { Cursor, Header, Journal, Update }
+import ./header { Header, Journal, Update }
 import ./image { gaps }
 import ./journal { replay }
 import ./soundness
@@ -57,7 +58,7 @@ pub fn carry_out(file: io.File, finished: Header, start: Cursor, first_gap: Size
   claim never uses replay except [make_step]
 
   var cursor = start, journal_at = first_gap
-  while cursor.phase is not :done {
+  while not cursor.is_done() {
     (draft, next) = next_step(file, finished, cursor)
     cursor = next
     if draft.is_empty() { continue }
