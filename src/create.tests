@@ -1,6 +1,7 @@
 import file_details
 import system { FakeDisk }
 import ./model { File }
+import ./on_disk { files_on_disk }
 
 with Fs, Disk, FileInfo, FileControl = FakeDisk.new()
 
@@ -19,7 +20,7 @@ test "the plain reader finds just the files and folders that were copied in" {
   }
 
   create_volume("disk", 1 << 20, each(512, 65_536), "site")
-  expect model.parse(io.read("disk")).files == expected
+  expect files_on_disk() == expected
 }
 
 test "of a link and a file that doesn't fit, the first by name is the one that's refused" {

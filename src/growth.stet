@@ -18,7 +18,7 @@ import ./plan { Plan }
 import ./survey { Job, Work }
 
 // How many bytes of clusters are moved before the header records them, which takes three syncs.
-const checkpoint_bytes = 16 << 20
+pub const checkpoint_bytes = 16 << 20
 
 // Returns how many clusters the growth moved, including those of the runs that this one resumes.
 pub fn carry_out(

@@ -1,6 +1,7 @@
 import system { FakeDisk }
 import ./damage { Damage }
 import ./model { Recipe }
+import ./on_disk { files_on_disk, grow_disk, header_on_disk, volume }
 import ./plan { Strategy }
 import ./put { put_source }
 import ./remove { remove_name }
@@ -22,7 +23,7 @@ fn largest_journal(plan: Plan, catalog_size: Int) -> Int {
 // Grows the disk's volume by one strategy, even if it's the dearer, and checks the outcome against
 // the plain reader. Returns false if that strategy isn't possible.
 fn grow_and_check(strategy: Strategy, disk_size: Size) -> Bool {
-  was = model.parse(disk())
+  was = volume()
   file = io.open_to_write("disk")
   header = image.read_header(file)
   plan = strategy.plan(header.layout, disk_size) else return false
@@ -40,7 +41,7 @@ fn grow_and_check(strategy: Strategy, disk_size: Size) -> Bool {
 
   earlier_writes = Disk.write_at.calls.size
   moved = carry_out(file, header, :grow(Job { ..job, chosen }))
-  now = model.parse(disk())
+  now = volume()
   expect now.files == was.files
   expect now.clusters > was.clusters and file.size() == disk_size
   expect (now.width != was.width) == (now.clusters + 2 > 1 << was.width)
@@ -98,13 +99,13 @@ test "growth keeps its rules between puts and removes" (seed: u8, steps: [(Strat
   }.image()
 
   for (strategy, choice, pages) in steps {
-    was = model.parse(disk()).files
+    was = files_on_disk()
     (removed, added) =
       (was[Int(choice) % was.size].name, model.filled_file("p{choice}", Int(pages) * 50))
     Fs.files[added.name] = added.contents
     _ = remove_name(image.open_to_write("disk"), removed)
     _ = put_source(image.open_to_write("disk"), "./{added.name}", none)
-    expect model.parse(disk()).files == model.after_put(model.after_remove(was, removed), [added])
+    expect files_on_disk() == model.after_put(model.after_remove(was, removed), [added])
     _ = grow_and_check(strategy, disk().size + Int(pages) * 4096)
   }
 }
@@ -113,7 +114,7 @@ test "each plan widens a full volume from 8 bits to 12, and then to 16" {
   Fs.files["disk"] =
     Recipe { clusters: 254, file_sizes: List.filled(40, 4000), scatter_seed: 1 }.image()
   for (disk_size, width) in [(1 << 20, 12), (3 << 20, 16)] {
-    expect grow_and_check(each(Strategy.all), disk_size) and model.parse(disk()).width == width
+    expect grow_and_check(each(Strategy.all), disk_size) and volume().width == width
   }
 }
 
@@ -133,7 +134,7 @@ test "a few clusters are found among pages of free ones" {
 test "a 32-bit table can cover the whole of the old volume, and junk after it" {
   Fs.files["disk"] = Recipe { clusters: 30, file_sizes: [5000, 0, 20_000], scatter_seed: 3 }.image()
     + List.filled(1 << 20, u8(0xee))
-  expect grow_and_check(each(Strategy.all), 33 << 20) and model.parse(disk()).width == 32
+  expect grow_and_check(each(Strategy.all), 33 << 20) and volume().width == 32
 }
 
 test "large clusters move too" {
@@ -152,7 +153,7 @@ test "a name can end anywhere about a cluster's edge, or be as long as the forma
     scatter_seed: 4,
   }.image()
 
-  expect model.parse(disk()).files.map(file => file.name.size) == [name_size, 1, name_size + 17, 31]
+  expect files_on_disk().map(file => file.name.size) == [name_size, 1, name_size + 17, 31]
   expect grow_and_check(each(Strategy.all), 3 << 20)
 }
 
@@ -190,11 +191,7 @@ fn small_volume() -> List<u8> {
 }
 
 // It records every run of moves, so that even a small volume has some to resume from.
-fn grow_disk(size: Size? = grown_size) -> Size {
-  file = io.open_to_write("disk", create: false)
-  header = image.read_header(file)
-  carry_out(file, header, survey(file, header, size), checkpoint: 512)
-}
+fn grow_small(size: Size? = grown_size) -> Size { grow_disk(size, checkpoint: 512) }
 
 // More than the writes, resizes and syncs of a whole growth.
 const max_changes = 38
@@ -202,21 +199,21 @@ const max_changes = 38
 fn cut_power_during_growth(changes: Int, seed: Int) {
   Disk.garbles_torn_writes = true
   Disk.power_loss_after = changes
-  _ = grow_disk() catch io.Error(_) { expect changes < max_changes - 1 }
+  _ = grow_small() catch io.Error(_) { expect changes < max_changes - 1 }
   Disk.restart(seed)
 }
 
 // Expects the files to be readable unless a journal is waiting, and another run to finish the job.
 fn expect_recovery() {
   files = model.parse(small_volume()).files
-  header = image.read_header(io.open("disk"))
-  if header.growth?.stage is not some(:patching(_)) { expect model.parse(disk()).files == files }
+  header = header_on_disk()
+  if header.growth?.stage is not some(:patching(_)) { expect files_on_disk() == files }
 
   is_finished = header.growth is none and header.layout.cluster_count > 6
-  expect grow_disk() == if is_finished { 0 } else { 3 }
+  expect grow_small() == if is_finished { 0 } else { 3 }
   Disk.restart(0)
-  expect image.read_header(io.open("disk")).growth is none
-  now = model.parse(disk())
+  expect header_on_disk().growth is none
+  now = volume()
   expect now.files == files and now.clusters == 1379
 }
 
@@ -239,7 +236,7 @@ test "a run can be killed, and the next lose power before those writes are durab
   set_time_limit(120s)
   Fs.files["disk"] = small_volume()
   Disk.snapshot_at = each(0..max_changes)
-  _ = grow_disk()
+  _ = grow_small()
   if not Disk.has_snapshot() { return }
 
   with Fs, Disk, FileInfo, FileControl = Disk.at_snapshot() {
@@ -252,7 +249,7 @@ test "a run can be killed, and the next lose power before those writes are durab
 test "any write or sync can fail" {
   Fs.files["disk"] = small_volume()
   Fs.failing_changes = [each(0..max_changes)]
-  _ = grow_disk() catch io.Error(_) {}
+  _ = grow_small() catch io.Error(_) {}
   Fs.failing_changes = []
   expect_recovery()
 }
@@ -260,23 +257,23 @@ test "any write or sync can fail" {
 test "an interrupted growth remembers its size, which can change until it's patching" {
   Fs.files["disk"] = small_volume()
   cut_power_during_growth(each(0..max_changes), 0)
-  growth = image.read_header(io.open("disk")).growth else return
+  growth = header_on_disk().growth else return
   if growth.stage is :patching(_) {
     expect image.read_settled_header(io.open("disk")) fails :half_patched
-    expect grow_disk(400 << 10) fails Refusal.unfinished(grown_size)
+    expect grow_small(400 << 10) fails Refusal.unfinished(grown_size)
   }
 
   size: Size? = if growth.stage is :patching(_) or each(true, false) { none } else { 400 << 10 }
-  _ = grow_disk(size)
+  _ = grow_small(size)
   expect disk().size == (size else grown_size)
-  expect model.parse(disk()).files == model.parse(small_volume()).files
+  expect files_on_disk() == model.parse(small_volume()).files
 }
 
 test "recorded moves aren't made again, unless their copies have been lost" {
   Fs.files["disk"] = small_volume()
   for changes in 0..max_changes {
     cut_power_during_growth(changes, 0)
-    if image.read_header(io.open("disk")).growth?.moved == 1 { break }
+    if header_on_disk().growth?.moved == 1 { break }
   }
 
   is_trimmed = each(false, true)
@@ -286,10 +283,10 @@ test "recorded moves aren't made again, unless their copies have been lost" {
   }
 
   earlier_writes = Disk.write_at.calls.size
-  expect grow_disk() == 3
+  expect grow_small() == 3
 
   // The catalog's patch lands in one of these six slots too, but is less than a cluster.
-  now = model.parse(disk())
+  now = volume()
   copied = Disk.write_at.calls[earlier_writes..].sum(call => {
     if 0 <= call.args.at - now.table_end < 6 * 512 { call.args.data.size / 512 } else { 0 }
   })
@@ -301,21 +298,21 @@ test "recorded moves aren't made again, unless their copies have been lost" {
 test "a smaller size that's chosen after an interruption is remembered too" {
   Fs.files["disk"] = small_volume()
   cut_power_during_growth(12, 0)
-  expect image.read_header(io.open("disk")).growth?.disk_size == grown_size
+  expect header_on_disk().growth?.disk_size == grown_size
 
   Disk.power_loss_after = each(0..max_changes)
-  _ = grow_disk(400 << 10) catch io.Error(_) {}
+  _ = grow_small(400 << 10) catch io.Error(_) {}
   Disk.restart(each(0..4))
-  growth = image.read_header(io.open("disk")).growth else return
-  _ = grow_disk(none)
+  growth = header_on_disk().growth else return
+  _ = grow_small(none)
   expect disk().size == growth.disk_size
-  expect model.parse(disk()).files == model.parse(small_volume()).files
+  expect files_on_disk() == model.parse(small_volume()).files
 }
 
 test "choosing the old size after an interruption gives the image its old size back" {
   Fs.files["disk"] = small_volume()
   cut_power_during_growth(12, 0)
-  expect grow_disk(small_volume().size) == 0
+  expect grow_small(small_volume().size) == 0
   expect disk().size == small_volume().size
 }
 
@@ -323,36 +320,36 @@ test "any size that's chosen after an interruption is the one that the image kee
   set_time_limit(120s)
   Fs.files["disk"] = small_volume()
   cut_power_during_growth(each(0..max_changes), 0)
-  if image.read_header(io.open("disk")).growth?.stage is not some(:moving) { return }
+  if header_on_disk().growth?.stage is not some(:moving) { return }
 
   // This run is interrupted too, unless it's done first.
   size = small_volume().size + each(0, 511, 512, 400 << 10, 800 << 10)
   Disk.power_loss_after = each(0..6)
-  _ = grow_disk(size) catch io.Error(_) {}
+  _ = grow_small(size) catch io.Error(_) {}
   Disk.restart(each(0..3))
 
   for again in [some(size), size, none] {
-    _ = grow_disk(again)
+    _ = grow_small(again)
     Disk.restart(0)
-    expect disk().size == size and image.read_header(io.open("disk")).growth is none
+    expect disk().size == size and header_on_disk().growth is none
   }
 
-  expect model.parse(disk()).files == model.parse(small_volume()).files
+  expect files_on_disk() == model.parse(small_volume()).files
 }
 
 test "an image that's trimmed to its journal's end gets its free space back" {
   Fs.files["disk"] = small_volume()
   cut_power_during_growth(each(0..max_changes), 0)
-  some(:patching(journal)) = image.read_header(io.open("disk")).growth?.stage else return
+  some(:patching(journal)) = header_on_disk().growth?.stage else return
   io.open_to_write("disk").resize(journal.start + journal.size)
 
-  expect grow_disk(none) == 3 and disk().size == grown_size
+  expect grow_small(none) == 3 and disk().size == grown_size
 }
 
 test "wherever an image is cut between runs, growth either finishes or is refused beforehand" {
   Fs.files["disk"] = small_volume()
   cut_power_during_growth(each(0..max_changes), 0)
-  header = image.read_header(io.open("disk"))
+  header = header_on_disk()
   needed = match header.growth?.stage {
     some(:patching(journal)) => journal.start + journal.size
     else => header.layout.end()
@@ -365,8 +362,8 @@ test "wherever an image is cut between runs, growth either finishes or is refuse
     return
   }
 
-  _ = grow_disk()
+  _ = grow_small()
   Disk.restart(0)
   expect disk().size == grown_size
-  expect model.parse(disk()).files == model.parse(small_volume()).files
+  expect files_on_disk() == model.parse(small_volume()).files
 }

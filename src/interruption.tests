@@ -3,14 +3,14 @@
 import crc
 import io
 import system { FakeDisk }
-import ./growth { carry_out }
+import ./faults { Fault, disk_with, each_fault, with_fault }
 import ./image { buffer_size }
 import ./model { Recipe }
+import ./on_disk { files_on_disk, grow_disk, header_on_disk }
 import ./survey { survey }
 
 with Fs, Disk, FileInfo, FileControl = FakeDisk.new()
 
-type Fault = power_cut(seed: Int) | failed_write
 type Stage = untouched | moving | partly_moved | patching | finished
 
 // A growth that wasn't interrupted, for the others to match.
@@ -23,19 +23,6 @@ data Trial {
   grown: List<u8>,
   journal_size: Int,
   changes: Int,  // how many writes, resizes and syncs it took
-}
-
-fn disk_with(bytes: [u8]) -> FakeDisk {
-  var disk = FakeDisk.new()
-  disk.files["disk"] = bytes
-  disk.garbles_torn_writes = true
-  disk
-}
-
-fn grow_disk(disk_size: Size, checkpoint: Size) -> Size {
-  file = io.open_to_write("disk", create: false)
-  header = image.read_header(file)
-  carry_out(file, header, survey(file, header, disk_size), checkpoint)
 }
 
 fn Trial.new(recipe: Recipe, disk_size: Size, checkpoint: Size) -> Trial {
@@ -73,15 +60,11 @@ fn Trial.interrupt_each_write(self, fault: Fault) {
   var stages = Set<Stage>()
   for changes in 0..@changes {
     with Fs, Disk, FileInfo, FileControl = disk_with(@original) {
-      match fault {
-        :power_cut(_) => Disk.power_loss_after = changes
-        :failed_write => Fs.failing_changes = [changes]
-      }
+      with_fault(fault, changes, () => {
+        expect grow_disk(@disk_size, @checkpoint) fails io.Error { .. }
+      })
 
-      expect grow_disk(@disk_size, @checkpoint) fails io.Error { .. }
-      if fault is :power_cut(seed) { Disk.restart(seed * (changes + 1)) }
-
-      header = image.read_header(io.open("disk"))
+      header = header_on_disk()
       stage: Stage = match header.growth {
         none => if header.layout == @job.chosen.plan.source { :untouched } else { :finished }
         some(growth) if growth.stage is :patching(_) => :patching
@@ -89,7 +72,7 @@ fn Trial.interrupt_each_write(self, fault: Fault) {
       }
 
       stages.add(stage)
-      if stage is not :patching { expect model.parse(io.read("disk")).files == @was.files }
+      if stage is not :patching { expect files_on_disk() == @was.files }
       expect grow_disk(@disk_size, @checkpoint)
         == if stage is :finished { 0 } else { @job.chosen.moved }
       Disk.restart(0)
@@ -106,10 +89,6 @@ fn is_same_volume(a: [u8], b: [u8]) -> Bool {
   a[8192..] == b[8192..] and [0, 4096].all(at => {
     a[at..at + 76] == b[at..at + 76] and crc.crc32(0, a[at..at + 508]) == a.load_le32(at + 508)
   })
-}
-
-fn each_fault() -> Fault {
-  each(Fault.power_cut(0), :power_cut(1), :power_cut(2), :failed_write)
 }
 
 // A long folder name makes a large catalog, which is dearer to renumber.

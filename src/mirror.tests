@@ -1,29 +1,11 @@
 import system { FakeDisk }
-import ./growth
 import ./model { File, Recipe, filled_file }
+import ./on_disk { grow_disk, refused_size, volume }
 import ./put
-import ./survey { survey }
 
 with Fs, Disk, FileInfo, FileControl = FakeDisk.new()
 
-fn volume() -> model.Volume { model.parse(io.read("disk")) }
 fn mirror_folder(top: Str?) -> Summary { mirror_source(image.open_to_write("disk"), "new", top) }
-
-// Returns the size that the refusal names.
-fn refused_size(top: Str?, lacking: Int) -> Size {
-  _ = mirror_folder(top) catch put.Refusal(:no_room(said, some(size))) {
-    expect said == lacking
-    return size
-  }
-
-  panic("the mirror had too few clusters")
-}
-
-fn grow_disk(size: Size) {
-  file = image.open_to_write("disk")
-  header = image.read_header(file)
-  _ = growth.carry_out(file, header, survey(file, header, size))
-}
 
 fn prefix_of(top: Str?) -> Text {
   if top is some(folder) { "{folder}/" } else { "" }
@@ -41,7 +23,7 @@ fn mirror_and_check(files: [File], top: Str?) -> ignorable Int {
   (original, was) = (io.read("disk"), volume())
   lacking = max(was.clusters_to_mirror(files) - was.free(), 0)
   if lacking > 0 {
-    size = refused_size(top, lacking)
+    size = refused_size(lacking, () => mirror_folder(top))
     expect io.read("disk") == original
     grow_disk(size)
   }

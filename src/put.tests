@@ -1,29 +1,11 @@
 import system { FakeDisk }
-import ./growth
 import ./image
 import ./model { File, Recipe, filled_file }
-import ./survey { survey }
+import ./on_disk { grow_disk, refused_size, volume }
 
 with Fs, Disk, FileInfo, FileControl = FakeDisk.new()
 
-fn volume() -> model.Volume { model.parse(io.read("disk")) }
 fn put_folder() -> Summary { put_source(image.open_to_write("disk"), "new", none) }
-
-// Returns the size that the refusal names.
-fn refused_size(lacking: Int) -> Size {
-  _ = put_folder() catch Refusal(:no_room(said, some(size))) {
-    expect said == lacking
-    return size
-  }
-
-  panic("the put had too few clusters")
-}
-
-fn grow_disk(size: Size) {
-  file = image.open_to_write("disk")
-  header = image.read_header(file)
-  _ = growth.carry_out(file, header, survey(file, header, size))
-}
 
 // Checks a put against the plain reader, which also finds any cluster that's lost. If there are too
 // few, it has to be refused, and to fit once the volume has grown as it says.
@@ -36,7 +18,7 @@ fn put_and_check(files: [File]) {
   expected = model.after_put(was.files, files)
   lacking = was.clusters_to_put(files) - was.free()
   if lacking > 0 {
-    size = refused_size(lacking)
+    size = refused_size(lacking, put_folder)
     expect io.read("disk") == original and Disk.resize.calls.size == resizes
     grow_disk(size)
   }

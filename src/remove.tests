@@ -1,6 +1,7 @@
 import system { FakeDisk }
 import ./image
 import ./model { Recipe }
+import ./on_disk { files_on_disk, volume }
 
 with Fs, Disk, FileInfo, FileControl = FakeDisk.new()
 
@@ -10,7 +11,7 @@ fn remove_and_check(name: Str) {
   was = model.parse(original)
   summary = remove_name(image.open_to_write("disk"), name)
 
-  now = model.parse(io.read("disk"))
+  now = volume()
   expect now.files == model.after_remove(was.files, name)
   expect summary == Summary {
     removed: was.files.count(file => not file.is_folder)
@@ -41,7 +42,7 @@ test "any name can be removed from any volume, until none is left" (
   recipe.retired = if recipe.clusters > 254 { retired } else { 0 }
   Fs.files["disk"] = recipe.image()
   loop {
-    files = model.parse(io.read("disk")).files
+    files = files_on_disk()
     if files.is_empty() { break }
     remove_and_check(files[Int(retired) % files.size].name)
   }
@@ -57,7 +58,7 @@ test "a full volume's scattered folder is removed, and a catalog of many sectors
     scatter_seed: 1,
   }.image()
 
-  expect model.parse(io.read("disk")).places.size == clusters
+  expect volume().places.size == clusters
   remove_and_check("ddd")
 }
 

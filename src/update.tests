@@ -1,11 +1,11 @@
 // Interrupts updates at each of their writes.
 import system { FakeDisk }
-import ./growth
+import ./faults { Fault, disk_with, each_fault, with_fault }
 import ./mirror { mirror_source }
 import ./model { File, Recipe, filled_file }
+import ./on_disk { files_on_disk, finish_update, grow_disk, header_on_disk }
 import ./put { put_source }
 import ./remove { remove_name }
-import ./survey { survey }
 
 with Fs, Disk, FileInfo, FileControl = FakeDisk.new()
 
@@ -28,16 +28,6 @@ fn Command.run(self) {
   }
 }
 
-fn header_on_disk() -> Header { image.read_header(io.open("disk")) }
-fn files_on_disk() -> List<File> { model.parse(io.read("disk")).files }
-fn recover() { _ = finish_interrupted(image.open_to_write("disk")) }
-
-fn grow_disk(size: Size) {
-  file = image.open_to_write("disk")
-  header = finish_interrupted(file)
-  _ = growth.carry_out(file, header, survey(file, header, size))
-}
-
 // A command that wasn't interrupted, for the others to match.
 data Trial {
   original: List<u8>,
@@ -45,13 +35,6 @@ data Trial {
   was: List<File>,
   expected: List<File>,
   changes: Int,  // how many writes and syncs it took
-}
-
-fn disk_with(bytes: [u8]) -> FakeDisk {
-  var disk = FakeDisk.new()
-  disk.files["disk"] = bytes
-  disk.garbles_torn_writes = true
-  disk
 }
 
 fn Trial.new(recipe: Recipe, command: Command) -> Trial {
@@ -77,30 +60,13 @@ fn Trial.expect_recovery(self) {
     expect [@was, @expected].has(files_on_disk())
     if files_on_disk() == @was { @command.run() }
   } else {
-    recover()
+    finish_update()
   }
 
   // A last header that wasn't durable may be lost, and have to be written again.
   Disk.restart(0)
-  recover()
+  finish_update()
   expect files_on_disk() == @expected and io.read("disk").size == @original.size
-}
-
-type Fault = power_cut(seed: Int) | failed_write
-
-fn with_fault<E>(fault: Fault, changes: Int, work: fn() fails E | io.Error) {
-  match fault {
-    :power_cut(_) => Disk.power_loss_after = changes
-    :failed_write => Fs.failing_changes = [changes]
-  }
-
-  work() catch io.Error(_) {}
-  Fs.failing_changes = []
-  if fault is :power_cut(seed) { Disk.restart(seed * (changes + 1)) }
-}
-
-fn each_fault() -> Fault {
-  each(Fault.power_cut(0), :power_cut(1), :power_cut(2), :failed_write)
 }
 
 // The catalog has two clusters. A remove has none free, and the others have just enough.
@@ -195,7 +161,7 @@ test "a second fault can strike at any write of the recovery" {
     for more in 0..trial.changes - changes + 8 {
       with Fs, Disk, FileInfo, FileControl = disk_with(trial.original) {
         with_fault(first, changes, () => trial.command.run())
-        with_fault(second, more, () => recover())
+        with_fault(second, more, () => finish_update())
         trial.expect_recovery()
       }
     }
@@ -212,7 +178,7 @@ test "a run can be killed, and the next lose power before those writes are durab
       for more in 0..10 {
         with Fs, Disk, FileInfo, FileControl = Disk.at_snapshot() {
           Disk.kill_process()
-          with_fault(:power_cut(seed), more, () => recover())
+          with_fault(:power_cut(seed), more, () => finish_update())
           trial.expect_recovery()
         }
       }
@@ -227,11 +193,11 @@ test "an update isn't finished from a damaged journal, or in an image that's cut
   pending = header_on_disk().update else panic("the last step is still named")
   io.open_to_write("disk").write_at(pending.journal.start + 20, "?")
   was = io.read("disk")
-  expect recover() fails Damage.bad_step
+  expect finish_update() fails Damage.bad_step
   expect io.read("disk") == was
 
   io.open_to_write("disk").resize(was.size - 1)
-  expect recover() fails Damage.cut_short
+  expect finish_update() fails Damage.cut_short
   expect io.read("disk") == was[..was.size - 1]
 }
 
