@@ -24,7 +24,7 @@ test "scattered files come out as the plain reader reads them" (sizes: List<u16>
   for file in model.parse(bytes).files { expect io.read("out/{file.name}") == file.contents }
 }
 
-test "folders come out too, even empty ones and those whose paths are longer than a cluster" {
+test "folders are extracted, even empty ones and those whose paths are longer than a cluster" {
   bytes = Recipe {
     clusters: 60,
     file_sizes: List.filled(5, 600),
@@ -88,7 +88,7 @@ test "what could be read of a broken file stays" {
   expect io.read("out/{files[1].name}") == files[1].contents
 }
 
-test "a broken catalog stops it, and isn't blamed on a file" {
+test "a broken catalog stops extract, and isn't blamed on a file" {
   // The catalog has clusters 2 to 4, since the files are empty.
   var bytes = Recipe { clusters: 10, file_sizes: List.filled(30, 0) }.image()
   bytes[8192] = 0

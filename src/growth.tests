@@ -137,7 +137,7 @@ test "a 32-bit table can cover the whole of the old volume, and junk after it" {
   expect grow_and_check(each(Strategy.all), 33 << 20) and volume().width == 32
 }
 
-test "large clusters move too" {
+test "growth moves clusters that are larger than a sector" {
   sizes = [4096, 100_000, 1]
   Fs.files["disk"] = Recipe { clusters: 40, cluster_size: 4096, file_sizes: sizes }.image()
   expect grow_and_check(each(Strategy.all), 20 << 20)
@@ -217,7 +217,7 @@ fn expect_recovery() {
   expect now.files == files and now.clusters == 1379
 }
 
-test "the power can fail at any write, and garble it" {
+test "the power can fail at any write of a growth, and garble it" {
   Fs.files["disk"] = small_volume()
   cut_power_during_growth(each(0..max_changes), each(0..12))
   expect_recovery()
@@ -232,7 +232,7 @@ test "the power can fail again while growth is resuming" {
   expect_recovery()
 }
 
-test "a run can be killed, and the next lose power before those writes are durable" {
+test "a growth can be killed, and the next run lose power before those writes are durable" {
   set_time_limit(120s)
   Fs.files["disk"] = small_volume()
   Disk.snapshot_at = each(0..max_changes)
@@ -246,7 +246,7 @@ test "a run can be killed, and the next lose power before those writes are durab
   }
 }
 
-test "any write or sync can fail" {
+test "a growth is finished after any one of its writes or syncs fails" {
   Fs.files["disk"] = small_volume()
   Fs.failing_changes = [each(0..max_changes)]
   _ = grow_small() catch io.Error(_) {}
@@ -295,7 +295,7 @@ test "recorded moves aren't made again, unless their copies have been lost" {
   expect now.files == model.parse(small_volume()).files
 }
 
-test "a smaller size that's chosen after an interruption is remembered too" {
+test "a smaller size that's chosen after an interruption is remembered after another" {
   Fs.files["disk"] = small_volume()
   cut_power_during_growth(12, 0)
   expect header_on_disk().growth?.disk_size == grown_size

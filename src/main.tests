@@ -214,7 +214,8 @@ test "whatever fails, growing again finishes the job" with scenarios {
   })
 }
 
-test "the same holds where the table grows over space that was never written" with scenarios {
+test "whatever fails as the table grows over unwritten space, growing again finishes the job"
+    with scenarios {
   with_tool(() => {
     _ = run_command(create_site)
     simulate(() => { _ = run_command("grow disk --size 4M") })
@@ -246,7 +247,7 @@ test "two commands at once act as if one ran after the other" (
   })
 }
 
-test "the files have to fit, and may fill every cluster" with scenarios {
+test "create needs the files to fit, and may fill every cluster" with scenarios {
   with_tool(() => {
     expect run_command("create disk --size 20K --from site")
       == refusal("the files don't fit in a volume of that size")
@@ -709,11 +710,14 @@ test "wherever one link strays, extract copies each sound file and names the res
   extract_with_strays([(each(0..18), each(0..16))])
 }
 
-test "the same holds when several stray" (strays: [(LinkIndex, LinkTarget); 4]) with scenarios {
+test "when several links stray, extract copies each sound file and names the rest" (
+  strays: [(LinkIndex, LinkTarget); 4],
+) with scenarios {
   extract_with_strays(strays)
 }
 
-test "another failure still stops extract, which names the broken files before it" with scenarios {
+test "a file that's in the way stops extract, which names the broken files before it"
+    with scenarios {
   with_tool(() => {
     _ = run_command(create_site)
     var bytes = read_file_bytes("disk") else panic("the volume was created")

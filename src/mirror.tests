@@ -38,7 +38,7 @@ fn mirror_and_check(files: [File], top: Str?) -> ignorable Int {
   removed = old_files.count((name, _) => not new_files.has(name))
   expect summary == Summary { added: files.size - replaced, replaced, removed, free: now.free() }
 
-  // These are the ticket's two rules, without the model's help.
+  // Without the model's help: the place has just the source's files, and the rest are as they were.
   var expected = copy old_files
   expected.retain((name, _) => not name.starts_with(prefix_of(top)))
   for file in files { expected[file.name] = file.contents }
@@ -133,7 +133,7 @@ test "a mirror fits in just the clusters that it writes, and lacks one with one 
   if not files.is_empty() { expect mirror_and_check(files, top) == lacking }
 }
 
-test "the same holds in a volume that has no catalog yet" {
+test "a mirror into a volume with no catalog needs just the clusters that it writes" {
   (top, lacking) = (["a/b"].get(each(0, 1)), each(0, 1))
   Fs.files["disk"] = Recipe { clusters: 3 - lacking, file_sizes: [] }.image()
   expect mirror_and_check([filled_file("{prefix_of(top)}page", 600)], top) == lacking
@@ -152,7 +152,7 @@ fn fill_all_but(free: Int) {
   expect volume().free() == free
 }
 
-test "the removed files make no room for new bytes" {
+test "the files that a mirror removes make no room for new bytes" {
   free = each(0..4)
   fill_all_but(free)
   expect mirror_and_check([filled_file("ddd/dd/a", 1025)], "ddd/dd") == 3 - free

@@ -16,7 +16,7 @@ test "growth is free while the table has entries to spare" {
   expect preview.choice() is some(Estimate { strategy: :evacuate, moved: 0, cost: 0, .. })
 }
 
-test "a cost, worked by hand" {
+test "evacuating costs what was worked out by hand" {
   // The file moves, and the table's three clusters are rewritten, as are the catalog's 32 bytes.
   // The last entry in use is the 201st, which ends in the table's 38th group of eight bytes.
   expect preview_of(Recipe { clusters: 199, file_sizes: [1024] }, 1000).evacuate

@@ -69,6 +69,8 @@ test "wherever one link strays, a volume that passes is sound to the plain reade
   expect_only_sound_volume_passes([(each(0..18), each(0..16))])
 }
 
-test "the same holds when several stray" (strays: [(LinkIndex, LinkTarget); 3]) {
+test "when several links stray, a volume that passes is sound to the plain reader" (
+  strays: [(LinkIndex, LinkTarget); 3],
+) {
   expect_only_sound_volume_passes(strays[..each(2, 3)])
 }

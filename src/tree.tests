@@ -3,7 +3,7 @@ import system { FakeDisk }
 
 with Fs, Disk, FileInfo, FileControl = FakeDisk.new()
 
-test "it only waits for the clock to tick if a folder has just changed" {
+test "a listing only waits for the clock to tick if a folder has just changed" {
   Fs.files["site/news/jan.html"] = []
   (long_ago, is_recent) = (FileTime.from_seconds(0), each(false, true))
   file_details.set_times("site", long_ago, long_ago)

@@ -109,7 +109,7 @@ test "the power can fail at any write of a long update, and so can the write" {
 
 // The appended records share a sector with the old ones, fill another, and need a new cluster. No
 // other cluster is free.
-test "the same holds for a mirror of a folder in a volume that has only just enough room" {
+test "a mirror of a folder survives a fault at any write, with only just enough room" {
   set_time_limit(120s)
   recipe = Recipe {
     clusters: 14,
@@ -127,7 +127,7 @@ test "the same holds for a mirror of a folder in a volume that has only just eno
 }
 
 // The deepest folder's record is appended after the catalog's last cluster.
-test "and for one that removes nothing, in the whole volume or in a folder that it has to make" {
+test "a mirror that removes nothing survives a fault at any write, even into a new folder" {
   set_time_limit(120s)
   recipe = Recipe { clusters: 7, file_sizes: [700, 9], scatter_seed: 5 }
   (was, long) = (model.parse(recipe.image()), "n".repeat(250))
@@ -141,7 +141,7 @@ test "and for one that removes nothing, in the whole volume or in a folder that 
   Trial(recipe, :mirror(files, top)).strike_each_write(each_fault())
 }
 
-test "and for a mirror whose catalog takes several steps to change, and to close up" {
+test "a mirror survives a fault at any write as its catalog takes several steps to close up" {
   set_time_limit(120s)
   recipe = Recipe { clusters: 190, file_sizes: List.filled(150, 9), scatter_seed: 3 }
   var files = [filled_file("a", 1100)].map(file => file)
@@ -154,7 +154,7 @@ test "and for a mirror whose catalog takes several steps to change, and to close
   Trial(recipe, :mirror(files, none)).strike_each_write(each(Fault.power_cut(1), :failed_write))
 }
 
-test "a second fault can strike at any write of the recovery" {
+test "a second fault can strike at any write of an update's recovery" {
   set_time_limit(120s)
   (trial, first, second) = (small_trial(), each_fault(), each(Fault.power_cut(1), :failed_write))
   for changes in 0..trial.changes {
@@ -168,7 +168,7 @@ test "a second fault can strike at any write of the recovery" {
   }
 }
 
-test "a run can be killed, and the next lose power before those writes are durable" {
+test "an update can be killed, and the next run lose power before those writes are durable" {
   set_time_limit(120s)
   (trial, seed) = (small_trial(), each(0..3))
   for changes in 0..trial.changes {
