@@ -1,16 +1,14 @@
-// These tests run the real main on a simulated machine.
+// These tests run the real main on a simulated machine. Those here span several commands, and each
+// command's own are in commands/, where they use the helpers below.
 import crc
-import file_details
 import server/scenarios {
-  CommandResult, check_concurrent, main_host, read_file, read_file_bytes, run_command,
-  start_command, write_file,
+  CommandResult, check_concurrent, main_host, read_file, read_file_bytes, run_command, write_file,
 }
-import sim
-import ./model { File, LinkIndex, LinkTarget }
+import ./model { LinkIndex, LinkTarget }
 
-const create_site = "create disk --size 64K --cluster-size 512 --from site"
+pub const create_site = "create disk --size 64K --cluster-size 512 --from site"
 
-const site_listing = """
+pub const site_listing = """
              0  empty
         folder  img
           3889  img/bun.svg
@@ -20,23 +18,27 @@ const site_listing = """
   """
 
 // No two of its clusters are alike.
-fn photo_text() -> Text { List.filled_by(1000, n => "{n}").join(" ") }
+pub fn photo_text() -> Text { List.filled_by(1000, n => "{n}").join(" ") }
 
-fn with_tool(scene: fn()) {
-  photo = photo_text()
+pub fn with_files(files: [(Str, Str)], scene: fn()) {
   scenarios.run(
     main,
     autostart: false,
-    files: [
-      ("site/index.html", "<h1>Bakery</h1>"),
-      ("site/img/bun.svg", photo),
-      ("site/empty", ""),
-    ],
+    files: files.map(((name, text)) => (name, text.bytes)),
     scene,
   )
 }
 
-fn expect_site_intact() {
+// The machine has a small website in the folder `site`, and no image yet.
+pub fn with_site(scene: fn()) {
+  photo = photo_text()
+  with_files(
+    [("site/index.html", "<h1>Bakery</h1>"), ("site/img/bun.svg", photo), ("site/empty", "")],
+    scene,
+  )
+}
+
+pub fn expect_site_intact() {
   expect run_command("list disk").stdout.ends_with("entries\n{site_listing}")
   expect run_command("extract disk out") == CommandResult {}
   expect read_file("out/index.html") == "<h1>Bakery</h1>"
@@ -44,12 +46,12 @@ fn expect_site_intact() {
   expect read_file("out/empty") == ""
 }
 
-fn refusal(message: Str) -> CommandResult {
+pub fn refusal(message: Str) -> CommandResult {
   CommandResult { exit_code: 1, stderr: "volgrow: {message}\n" }
 }
 
 test "an empty volume is created and described" with scenarios {
-  with_tool(() => {
+  with_site(() => {
     expect run_command("create disk --size 1M") == CommandResult {}
     expect run_command("list disk") == CommandResult {
       stdout: "253 clusters of 4096 bytes, with 8-bit entries\n0 clusters in use\n",
@@ -58,7 +60,7 @@ test "an empty volume is created and described" with scenarios {
 }
 
 test "a folder is copied in, listed and copied out" with scenarios {
-  with_tool(() => {
+  with_site(() => {
     expect run_command(create_site) == CommandResult {}
     expect run_command("list disk")
       == CommandResult { stdout: "111 clusters of 512 bytes, with 8-bit entries\n{site_listing}" }
@@ -77,7 +79,7 @@ const forecast = """
   """
 
 test "a preview shows both plans, and changes nothing" with scenarios {
-  with_tool(() => {
+  with_site(() => {
     _ = run_command(create_site)
     original = read_file_bytes("disk")
     expect run_command("preview disk --size 1M") == CommandResult { stdout: forecast }
@@ -89,7 +91,7 @@ test "a preview shows both plans, and changes nothing" with scenarios {
 }
 
 test "grow does what the preview showed, and only once" with scenarios {
-  with_tool(() => {
+  with_site(() => {
     _ = run_command(create_site)
     expect run_command("grow disk --size 1M")
       == CommandResult { stdout: "{forecast}done:      moved 5 clusters\n" }
@@ -102,7 +104,7 @@ test "grow does what the preview showed, and only once" with scenarios {
 }
 
 test "with no size, the volume fills the larger disk that it was copied to" with scenarios {
-  with_tool(() => {
+  with_site(() => {
     _ = run_command(create_site)
     var bytes = read_file_bytes("disk") else panic("the volume was created")
     bytes.grow_to(1 << 20, 0xee)
@@ -113,7 +115,7 @@ test "with no size, the volume fills the larger disk that it was copied to" with
 }
 
 test "a size that the host can't provide changes nothing" with scenarios {
-  with_tool(() => {
+  with_site(() => {
     _ = run_command(create_site)
     original = read_file_bytes("disk")
     expect run_command("grow disk --size 1P").exit_code == 1
@@ -122,7 +124,7 @@ test "a size that the host can't provide changes nothing" with scenarios {
 }
 
 test "a growth that has no room for its journal is refused, and changes nothing" with scenarios {
-  with_tool(() => {
+  with_site(() => {
     write_file("site/orders.txt", List.filled(340_000, u8('x')))
     _ = run_command("create disk --size 350K --cluster-size 512 --from site")
     original = read_file_bytes("disk")
@@ -133,7 +135,7 @@ test "a growth that has no room for its journal is refused, and changes nothing"
 }
 
 test "an image that has lost its end is refused, and not padded with zeros" with scenarios {
-  with_tool(() => {
+  with_site(() => {
     _ = run_command(create_site)
     bytes = read_file_bytes("disk") else panic("the volume was created")
     write_file("disk", bytes[..10_000])
@@ -148,7 +150,7 @@ test "an image that has lost its end is refused, and not padded with zeros" with
 test "each command that reads a volume fails if list finds it damaged" (
   stray: (LinkIndex, LinkTarget),
 ) with scenarios {
-  with_tool(() => {
+  with_site(() => {
     write_file("disk", model.with_stray_links([stray]))
     write_file("small/empty", "")
     listed = run_command("list disk")
@@ -173,7 +175,7 @@ test "each command that reads a volume fails if list finds it damaged" (
 }
 
 test "a damaged volume is listed as far as it can be, and then refused" with scenarios {
-  with_tool(() => {
+  with_site(() => {
     _ = run_command(create_site)
     listing = run_command("list disk").stdout
     var bytes = read_file_bytes("disk") else panic("the volume was created")
@@ -191,7 +193,7 @@ test "a damaged volume is listed as far as it can be, and then refused" with sce
 }
 
 test "a volume can't be read while an update is unfinished" with scenarios {
-  with_tool(() => {
+  with_site(() => {
     _ = run_command(create_site)
     var bytes = read_file_bytes("disk") else panic("the volume was created")
     bytes[36] = 3
@@ -203,7 +205,7 @@ test "a volume can't be read while an update is unfinished" with scenarios {
 }
 
 test "whatever fails, growing again finishes the job" with scenarios {
-  with_tool(() => {
+  with_site(() => {
     _ = run_command(create_site)
     simulate(() => { _ = run_command("grow disk --size 1M") })
 
@@ -216,7 +218,7 @@ test "whatever fails, growing again finishes the job" with scenarios {
 
 test "whatever fails as the table grows over unwritten space, growing again finishes the job"
     with scenarios {
-  with_tool(() => {
+  with_site(() => {
     _ = run_command(create_site)
     simulate(() => { _ = run_command("grow disk --size 4M") })
 
@@ -241,14 +243,14 @@ test "two commands at once act as if one ran after the other" (
   first: Concurrent,
   second: Concurrent,
 ) with scenarios {
-  with_tool(() => {
+  with_site(() => {
     _ = run_command(create_site)
     check_concurrent(first.arguments, second.arguments)
   })
 }
 
 test "create needs the files to fit, and may fill every cluster" with scenarios {
-  with_tool(() => {
+  with_site(() => {
     expect run_command("create disk --size 20K --from site")
       == refusal("the files don't fit in a volume of that size")
     expect run_command("create disk --size 24K --from site") == CommandResult {}
@@ -256,7 +258,7 @@ test "create needs the files to fit, and may fill every cluster" with scenarios 
 }
 
 test "create replaces nothing, and needs room for a cluster" with scenarios {
-  with_tool(() => {
+  with_site(() => {
     expect run_command("create site/index.html --size 1M").exit_code == 1
     expect read_file("site/index.html") == "<h1>Bakery</h1>"
     expect run_command("create disk --size 15K")
@@ -265,7 +267,7 @@ test "create replaces nothing, and needs room for a cluster" with scenarios {
 }
 
 test "what isn't a volume is refused" with scenarios {
-  with_tool(() => {
+  with_site(() => {
     expect run_command("list disk") == refusal("\"disk\": no such file or folder")
     expect run_command("list site/index.html")
       == refusal("this isn't a volume, or both copies of its header are damaged")
@@ -273,7 +275,7 @@ test "what isn't a volume is refused" with scenarios {
 }
 
 test "wrong arguments exit with 2" with scenarios {
-  with_tool(() => {
+  with_site(() => {
     for options in ["", "--size big", "--size=-1", "--size 99P", "--size 1M --cluster-size 1000"] {
       expect run_command("create disk {options}").exit_code == 2
     }
@@ -287,7 +289,7 @@ fn changed(files: Str, free: Str) -> CommandResult {
 }
 
 test "remove counts files but not folders, and refuses a name that isn't there" with scenarios {
-  with_tool(() => {
+  with_site(() => {
     _ = run_command("create disk --size 1M --cluster-size 512 --from site")
     expect run_command("remove disk img")
       == changed("0 added, 0 replaced, 1 removed", "2,024 clusters")
@@ -298,7 +300,7 @@ test "remove counts files but not folders, and refuses a name that isn't there" 
 }
 
 test "a name with an empty, . or .. part is a wrong argument" with scenarios {
-  with_tool(() => {
+  with_site(() => {
     _ = run_command(create_site)
     for name in [
       "''", "/img", "img/", "img//bun.svg", ".", "./img", "img/.", "..", "img/../empty",
@@ -312,7 +314,7 @@ test "a name with an empty, . or .. part is a wrong argument" with scenarios {
 }
 
 test "a part of --as can have 255 bytes and no more, but remove takes any" with scenarios {
-  with_tool(() => {
+  with_site(() => {
     write_file("disk", model.Recipe { clusters: 40, file_sizes: [], folders: [256] }.image())
     long = "d".repeat(256)
     for name in [long, "{long}/a", "a/{long}", "é".repeat(128)] {
@@ -327,7 +329,7 @@ test "a part of --as can have 255 bytes and no more, but remove takes any" with 
 }
 
 test "whatever fails, a remove is whole or not made, and grow finishes it" with scenarios {
-  with_tool(() => {
+  with_site(() => {
     _ = run_command(create_site)
     var exit_code = 1
     simulate(() => { exit_code = run_command("remove disk img").exit_code })
@@ -390,7 +392,7 @@ const changed_listing = """
   """
 
 test "whatever fails, a put is whole or not made, and the next command finishes it" with scenarios {
-  with_tool(() => {
+  with_site(() => {
     _ = run_command(create_site)
     write_file("new/img/bun.svg", "<svg/>")
     write_file("new/menu.html", photo_text())
@@ -473,7 +475,7 @@ const site_mirrored = """
 
 test "whatever fails, a mirror is whole or not made, and is finished without its source"
     with scenarios {
-  with_tool(() => {
+  with_site(() => {
     _ = run_command(create_site)
     write_file("new/index.html", "<h1>Bakery</h1>")
     write_file("new/menu.html", photo_text())
@@ -497,162 +499,8 @@ test "whatever fails, a mirror is whole or not made, and is finished without its
   })
 }
 
-test "a folder that's renamed at any moment of a command keeps its pages, or the command fails"
-    with scenarios {
-  scenarios.run(main, autostart: false, () => {
-    for (name, text) in [("index.html", "i"), ("news/jan.html", "j"), ("news/feb.html", "f")] {
-      write_file("site/{name}", text)
-    }
-
-    (setup, command) = each(
-      ("create disk --size 64K --from site", "put disk site --mirror"),
-      ("create disk --size 64K", "put disk site"),
-      ("create other --size 64K", "create disk --size 64K --from site"),
-    )
-
-    _ = run_command(setup)
-    (original, operation) = (stored_files(), each(1..=200))
-    (result, renamed) = sim.pause_at_file_operation(
-      operation,
-      1m,
-      () => run_command(command),
-      _ => main_host().run_function(() => io.rename("site/news", "site/archive")),
-    )
-
-    if operation == 200 { expect renamed is none }  // So no moment was left out.
-    if result.exit_code != 0 {
-      expect result.exit_code == 1 and stored_files() == original
-      return
-    }
-
-    expect run_command("extract disk out") == CommandResult {}
-    for (page, text) in [("jan.html", "j"), ("feb.html", "f")] {
-      expect (read_file("out/news/{page}") else read_file("out/archive/{page}")) == text
-    }
-  })
-}
-
-// Once the command has read `delay` more folders, a file or a folder is moved into one of the
-// folders. It may keep its own name. With `is_undo`, the latest move is undone instead.
-data Move { delay: u8, what: u8, into: u8, is_renamed: Bool, is_undo: Bool }
-
-type Moves = List<Move> where 1 <= it.size <= 6
-
-// What the folder `site` holds. It's tracked here, since the command would run on during a walk.
-data Site { files: List<File>, latest: (Text, Text)? = none }
-
-// No two pages have the same size, so each can be told by its bytes whatever its name.
-fn Site.new() -> Site {
-  names = ["a/x", "a/y", "m/n/x", "m/x", "top", "z/x"]
-  pages = List.filled_by(names.size, index => model.filled_file(names[index], index + 1))
-  for page in pages { write_file("site/{page.name}", page.contents) }
-  Site { files: model.after_put([], pages) }
-}
-
-// Returns the old name and the new.
-fn Site.names_for(self, move: Move) -> (Text, Text) {
-  if move.is_undo and @latest is some((from, to)) { return (to, from) }
-
-  from = @files[move.what % @files.size].name
-  folders = model.after_remove(@files, from).filter(file => file.is_folder)
-  prefix = folders.get(move.into % (folders.size + 1)).map(folder => "{folder.name}/") else ""
-  (above, own_name) = from.cut_last('/')
-  var to = "{prefix}{own_name else above}{if move.is_renamed { "2" } else { "" }}"
-  while @files.any(file => file.name == to) { to.add("2") }
-  (from, to)
-}
-
-fn Site.make(edit self, move: Move) {
-  (from, to) = @names_for(move)
-  main_host().run_function(() => io.rename(in_site(from), in_site(to), durable: false))
-  for edit file in @files {
-    if "{file.name}/".starts_with("{from}/") { file.name = to + file.name[from.size..] }
-  }
-
-  @latest = (from, to)
-}
-
-fn Site.reset_times(self) {
-  time = system.FileTime.from_seconds(0)
-  main_host().run_function(() => {
-    file_details.set_times("site", time, time)
-    for file in @files { file_details.set_times(in_site(file.name), time, time) }
-  })
-}
-
-fn in_site(name: Str) -> Path {
-  site: Path = "site"
-  site.inside(name) else panic("the name has no .. part")
-}
-
-fn stored_files() -> List<File>? { model.parse(try read_file_bytes("disk")).files }
-
-// A command has to store each page under a name that it had, or else fail and change no file.
-fn store_while_moving(moves: [Move], do_times_change: Bool) {
-  command = each("create disk --size 128K --from site", "put disk site", "put disk site --mirror")
-  scenarios.run(main, autostart: false, () => {
-    var site = Site.new()
-    site.reset_times()
-    if command.starts_with("put") { _ = run_command("create disk --size 128K") }
-    var ever_had = copy site.files, folders_read = 0
-    (original, process) = (stored_files(), start_command(command))
-    for move in moves {
-      folders_read += move.delay % 8
-      while Fs.list_with_stat.calls.size < folders_read and process.exit_code() is none {
-        scenarios.wait(1ms)
-      }
-
-      site.make(move)
-      if not do_times_change { site.reset_times() }
-      ever_had.extend(site.files)
-    }
-
-    exit_code = process.wait_for_exit(1m)
-    if exit_code != 0 {
-      expect exit_code == 1 and stored_files() == original
-      return
-    }
-
-    pages = (stored_files() else panic("the command succeeded")).filter(file => not file.is_folder)
-    expect pages.map(page => page.contents.size).sorted() == [1, 2, 3, 4, 5, 6]
-    for page in pages { expect ever_had.has(page) }
-  })
-}
-
-test "whatever is moved, and however often, each page is stored or the command fails" (moves: Moves)
-    with scenarios {
-  store_while_moving(moves, do_times_change: true)
-}
-
-test "one move is noticed even if the folders' times don't show it" (move: Move) with scenarios {
-  store_while_moving([move], do_times_change: false)
-}
-
-test "a page that keeps ahead of each walk isn't lost" with scenarios {
-  // A page goes between the folders a and z, there and back once in each walk of the five folders.
-  (what, into) = each((u8(9), u8(0)), (u8(1), u8(3)))
-  away = Move { delay: u8(each(1..5)), what, into, is_renamed: true, is_undo: false }
-  back = Move { ..away, delay: u8(each(1..5)), is_undo: true }
-  again = Move { ..back, delay: 5 - back.delay }
-  store_while_moving([away, back, again, back, again], do_times_change: true)
-}
-
-test "a page that's added as the source is listed doesn't stop a mirror" with scenarios {
-  with_tool(() => {
-    _ = run_command(create_site)
-    (result, _) = sim.pause_at_file_operation(
-      each(1..=40),
-      1m,
-      () => run_command("put disk site --mirror"),
-      _ => write_file("site/img/new.svg", "<svg/>"),
-    )
-
-    expect result.exit_code == 0
-  })
-}
-
 test "a failed build that left only an empty folder doesn't empty the site" with scenarios {
-  with_tool(() => {
+  with_site(() => {
     _ = run_command(create_site)
     main_host().run_function(() => io.make_folders("failed/assets"))
     expect run_command("put disk failed --mirror{each("", " --as img")}")
@@ -718,7 +566,7 @@ test "when several links stray, extract copies each sound file and names the res
 
 test "a file that's in the way stops extract, which names the broken files before it"
     with scenarios {
-  with_tool(() => {
+  with_site(() => {
     _ = run_command(create_site)
     var bytes = read_file_bytes("disk") else panic("the volume was created")
     bytes[8193] = 200
