@@ -50,90 +50,6 @@ pub fn refusal(message: Str) -> CommandResult {
   CommandResult { exit_code: 1, stderr: "volgrow: {message}\n" }
 }
 
-test "an empty volume is created and described" with scenarios {
-  with_site(() => {
-    expect run_command("create disk --size 1M") == CommandResult {}
-    expect run_command("list disk") == CommandResult {
-      stdout: "253 clusters of 4096 bytes, with 8-bit entries\n0 clusters in use\n",
-    }
-  })
-}
-
-test "a folder is copied in, listed and copied out" with scenarios {
-  with_site(() => {
-    expect run_command(create_site) == CommandResult {}
-    expect run_command("list disk")
-      == CommandResult { stdout: "111 clusters of 512 bytes, with 8-bit entries\n{site_listing}" }
-    expect_site_intact()
-  })
-}
-
-// Each plan writes 2,560 bytes of moves, 3,072 of table and 128 of catalog. Its journal has three
-// heads of 16 bytes, the catalog again, and 176 or 168 bytes of entries.
-const forecast = """
-  volume:    111 clusters of 512 bytes, with 8-bit entries
-  evacuate:  moves 5 clusters and writes 6,112 bytes, for 2,026 clusters with 12-bit entries
-  renumber:  moves 5 clusters and writes 6,104 bytes, for 2,026 clusters with 12-bit entries
-  plan:      renumber, moving 5 clusters
-
-  """
-
-test "a preview shows both plans, and changes nothing" with scenarios {
-  with_site(() => {
-    _ = run_command(create_site)
-    original = read_file_bytes("disk")
-    expect run_command("preview disk --size 1M") == CommandResult { stdout: forecast }
-    expect run_command("preview disk").stdout.contains("plan:      none")
-    expect run_command("preview disk --size 63K")
-      == refusal("the disk has 65536 bytes, and can't be made smaller")
-    expect read_file_bytes("disk") == original
-  })
-}
-
-test "grow does what the preview showed, and only once" with scenarios {
-  with_site(() => {
-    _ = run_command(create_site)
-    expect run_command("grow disk --size 1M")
-      == CommandResult { stdout: "{forecast}done:      moved 5 clusters\n" }
-    expect_site_intact()
-
-    grown = read_file_bytes("disk")
-    expect run_command("grow disk --size 1M").stdout.ends_with("moved 0 clusters\n")
-    expect read_file_bytes("disk") == grown
-  })
-}
-
-test "with no size, the volume fills the larger disk that it was copied to" with scenarios {
-  with_site(() => {
-    _ = run_command(create_site)
-    var bytes = read_file_bytes("disk") else panic("the volume was created")
-    bytes.grow_to(1 << 20, 0xee)
-    write_file("disk", bytes)
-    expect run_command("grow disk").stdout.starts_with(forecast)
-    expect_site_intact()
-  })
-}
-
-test "a size that the host can't provide changes nothing" with scenarios {
-  with_site(() => {
-    _ = run_command(create_site)
-    original = read_file_bytes("disk")
-    expect run_command("grow disk --size 1P").exit_code == 1
-    expect read_file_bytes("disk") == original
-  })
-}
-
-test "a growth that has no room for its journal is refused, and changes nothing" with scenarios {
-  with_site(() => {
-    write_file("site/orders.txt", List.filled(340_000, u8('x')))
-    _ = run_command("create disk --size 350K --cluster-size 512 --from site")
-    original = read_file_bytes("disk")
-    expect run_command("{each("preview", "grow")} disk --size 351K")
-      == refusal("the added space can't hold the journal, so choose a larger size")
-    expect read_file_bytes("disk") == original
-  })
-}
-
 test "an image that has lost its end is refused, and not padded with zeros" with scenarios {
   with_site(() => {
     _ = run_command(create_site)
@@ -204,30 +120,6 @@ test "a volume can't be read while an update is unfinished" with scenarios {
   })
 }
 
-test "whatever fails, growing again finishes the job" with scenarios {
-  with_site(() => {
-    _ = run_command(create_site)
-    simulate(() => { _ = run_command("grow disk --size 1M") })
-
-    expect run_command("grow disk --size 1M").exit_code == 0
-    scenarios.power_loss()
-    expect run_command("list disk").stdout.starts_with("2,026 clusters")
-    expect_site_intact()
-  })
-}
-
-test "whatever fails as the table grows over unwritten space, growing again finishes the job"
-    with scenarios {
-  with_site(() => {
-    _ = run_command(create_site)
-    simulate(() => { _ = run_command("grow disk --size 4M") })
-
-    expect run_command("grow disk --size 4M").exit_code == 0
-    scenarios.power_loss()
-    expect_site_intact()
-  })
-}
-
 table Concurrent | arguments: Str {
   grow           | "grow disk --size 200K"
   grow_more      | "grow disk --size 400K"
@@ -246,23 +138,6 @@ test "two commands at once act as if one ran after the other" (
   with_site(() => {
     _ = run_command(create_site)
     check_concurrent(first.arguments, second.arguments)
-  })
-}
-
-test "create needs the files to fit, and may fill every cluster" with scenarios {
-  with_site(() => {
-    expect run_command("create disk --size 20K --from site")
-      == refusal("the files don't fit in a volume of that size")
-    expect run_command("create disk --size 24K --from site") == CommandResult {}
-  })
-}
-
-test "create replaces nothing, and needs room for a cluster" with scenarios {
-  with_site(() => {
-    expect run_command("create site/index.html --size 1M").exit_code == 1
-    expect read_file("site/index.html") == "<h1>Bakery</h1>"
-    expect run_command("create disk --size 15K")
-      == refusal("that size has no room for a header, a table and a cluster")
   })
 }
 
@@ -509,73 +384,8 @@ test "a failed build that left only an empty folder doesn't empty the site" with
   })
 }
 
-test "one broken link costs extract only that page, which it names" with scenarios {
-  scenarios.run(main, autostart: false, () => {
-    names = List.filled_by(100, page => "page-{page.zero_pad(2)}.html")
-    for name in names { write_file("site/{name}", "<p>{name}</p>") }
-    _ = run_command("create disk --size 1M --from site")
-    var bytes = read_file_bytes("disk") else panic("the volume was created")
-    bytes[8193] = 0
-    write_file("disk", bytes)
-
-    result = run_command("extract disk out")
-    for name in names { expect read_file("out/{name}") == "<p>{name}</p>" }
-    expect result == CommandResult {
-      exit_code: 1,
-      stderr: broken_note("page-00.html") + run_command("list disk").stderr,
-    }
-  })
-}
-
-fn broken_note(name: Str) -> Text {
+pub fn broken_note(name: Str) -> Text {
   "volgrow: {name} has a broken chain, so its copy may be wrong or cut short\n"
-}
-
-// Each file whose chain is whole has to come out exactly, and each of the others has to be named.
-fn extract_with_strays(strays: [(LinkIndex, LinkTarget)]) {
-  catalog_entry = 8192 + model.parse(model.with_stray_links([])).places[0].0 - 2
-  var bytes = model.with_stray_links(strays)
-  bytes[catalog_entry] = 1  // A broken catalog does stop it.
-  scenarios.run(main, autostart: false, () => {
-    write_file("disk", bytes)
-    result = run_command("extract disk out")
-    var notes = ""
-    for (name, contents) in model.follow_chains(bytes) {
-      if contents is none {
-        notes.add(broken_note(name))
-      } else {
-        expect read_file_bytes("out/{name}") == contents
-      }
-    }
-
-    listed = run_command("list disk")
-    expect result == CommandResult { exit_code: listed.exit_code, stderr: notes + listed.stderr }
-    expect notes.is_empty() or result.exit_code == 1
-  })
-}
-
-test "wherever one link strays, extract copies each sound file and names the rest" with scenarios {
-  extract_with_strays([(each(0..18), each(0..16))])
-}
-
-test "when several links stray, extract copies each sound file and names the rest" (
-  strays: [(LinkIndex, LinkTarget); 4],
-) with scenarios {
-  extract_with_strays(strays)
-}
-
-test "a file that's in the way stops extract, which names the broken files before it"
-    with scenarios {
-  with_site(() => {
-    _ = run_command(create_site)
-    var bytes = read_file_bytes("disk") else panic("the volume was created")
-    bytes[8193] = 200
-    write_file("disk", bytes)
-    write_file("out/index.html", "mine")
-    result = run_command("extract disk out")
-    expect result.exit_code == 1 and result.stderr.starts_with(broken_note("img/bun.svg"))
-    expect result.stderr.ends_with("it already exists\n")
-  })
 }
 
 test "a mirror needs room only for what's new or changed, whether or not it removes anything"
