@@ -1,6 +1,6 @@
 // Runs preview and grow.
-import server/scenarios { CommandResult, read_file_bytes, run_command, write_file }
-import /src/main { create_site, expect_site_intact, refusal, with_site }
+import server/scenarios { CommandResult, read_file, read_file_bytes, run_command, write_file }
+import /src/main { create_site, expect_site_intact, refusal, with_files, with_site }
 
 // Each plan writes 2,560 bytes of moves, 3,072 of table and 128 of catalog. Its journal has three
 // heads of 16 bytes, the catalog again, and 176 or 168 bytes of entries.
@@ -34,6 +34,61 @@ test "grow does what the preview showed, and only once" with scenarios {
     grown = read_file_bytes("disk")
     expect run_command("grow disk --size 1M").stdout.ends_with("moved 0 clusters\n")
     expect read_file_bytes("disk") == grown
+  })
+}
+
+const free_growth = """
+  volume:    15 clusters of 512 bytes, with 8-bit entries
+  evacuate:  moves 0 clusters and writes 0 bytes, for 111 clusters with 8-bit entries
+  renumber:  moves 0 clusters and writes 0 bytes, for 111 clusters with 8-bit entries
+  plan:      evacuate, moving 0 clusters
+  done:      moved 0 clusters
+
+  """
+
+const widening_forecast = """
+  volume:    111 clusters of 512 bytes, with 8-bit entries
+  evacuate:  moves 5 clusters and writes 6,048 bytes, for 2,026 clusters with 12-bit entries
+  renumber:  moves 5 clusters and writes 6,040 bytes, for 2,026 clusters with 12-bit entries
+  plan:      renumber, moving 5 clusters
+
+  """
+
+const no_growth = """
+  volume:    2,026 clusters of 512 bytes, with 12-bit entries
+  plan:      none, since a disk of this size has no room for another cluster
+  done:      moved 0 clusters
+
+  """
+
+const grown_listing = """
+  2,026 clusters of 512 bytes, with 12-bit entries
+        folder  img
+          3000  img/logo.svg
+           624  index.html
+  9 clusters in use
+
+  """
+
+test "a site grows within its table, then widens it, and then has no room to grow" with scenarios {
+  (logo, page) = ("<circle/>\n".repeat(300), "<p>Fresh bread daily.</p>\n".repeat(24))
+  with_files([("site/img/logo.svg", logo), ("site/index.html", page)], () => {
+    expect run_command("create disk.img --size 16K --cluster-size 512 --from site")
+      == CommandResult {}
+    expect run_command("grow disk.img --size 64K") == CommandResult { stdout: free_growth }
+    expect run_command("preview disk.img --size 63K")
+      == refusal("the disk has 65536 bytes, and can't be made smaller")
+    expect run_command("preview disk.img --size 1M") == CommandResult { stdout: widening_forecast }
+    expect run_command("grow disk.img --size 1M")
+      == CommandResult { stdout: "{widening_forecast}done:      moved 5 clusters\n" }
+    expect run_command("grow disk.img") == CommandResult { stdout: no_growth }
+    expect run_command("list disk.img") == CommandResult { stdout: grown_listing }
+
+    extracted = run_command("extract disk.img site")
+    expect extracted.exit_code == 1
+      and extracted.stdout == ""
+      and extracted.stderr.contains("exists")
+    expect read_file("site/img/logo.svg") == logo and read_file("site/index.html") == page
   })
 }
 
