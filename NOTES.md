@@ -27,15 +27,13 @@ Choosing a growth:
 - If both plans write as many bytes, the one that gives more clusters wins, and then evacuating.
 - Evacuating may give slightly fewer clusters than renumbering would, and still wins if it's cheaper.
 - Evacuating isn't possible if its retired numbers would need wider entries than the count does.
-- A plan isn't possible unless its journal fits in the clusters that it adds. The journal is at most
-  about the size of the entries and the catalog.
+- Each plan's journal has to fit in the clusters that it adds, and `grow` only refuses if neither does.
+  A journal is at most about the size of the entries and the catalog.
 - `--size` can't shrink an image. If it has no room for another cluster, `grow` succeeds, and leaves
   the volume and the image's size as they are.
 - The end of a disk goes unused if wider entries would give no more clusters than narrow ones, or if
   the volume has the 4,294,967,294 clusters that 32 bits can number.
 - The table never shrinks, and the size of a cluster never changes.
-- Everything in the image past the volume's end is free space, which growth erases.
-- Sizes such as 64M are in powers of 1,024.
 
 Interruptions:
 - Moves are recorded every 16 MB. A resumed run copies the unrecorded ones again, and any whose copies
@@ -52,24 +50,22 @@ Interruptions:
   that, `list`, `extract` and `preview` refuse until it's finished. The next `put`, `remove` or `grow`
   finishes it even if that command is then refused, unless the image has been cut short.
 - On a sound volume, even a change that's refused writes the header again, as it was, in case an
-  interrupted run left it short of durable. A `grow` that's refused doesn't.
+  interrupted run left it short of durable.
 - Growth has the host set aside the space that it needs before it switches the header, and `put` does
   before it writes a cluster. So a full host stops them while the files can still be read. On a host
   that can't set space aside, they go ahead.
 
 Sources and changes:
-- `create` and `extract` never replace a file. A volume holds the names and bytes of plain files and
-  folders, and no modes or times. `create` refuses links and devices.
+- `create` and `extract` never replace a file, and `create` refuses links and devices.
 - A SOURCE that's a link is followed if it leads to a folder, and is otherwise refused.
-- If a name comes or goes while a source folder is being listed, `create` and `put` list it again. They
-  fail if it's still changing at the third try.
+- `create` and `put` fail if a source folder is still changing at their third try to list it.
 - `put` fails, and leaves the files as they were, if a source file changes while it's being copied.
 - A plain `put` needs free clusters for every file that it copies and for a whole new catalog, even if
   it changes nothing. Its refusal says how many it lacks, and names no `--size` if the format has none.
 - In the room that a mirror needs, the source's names include NAME and the folders above it.
 - A mirror counts a file as replaced even if its bytes are the same.
 - A file of no bytes is enough for a source to be mirrored, and the empty folders beside it are too.
-- `remove` keeps the other names in their order. No change erases the bytes that it frees.
+- `remove` keeps the other names in their order.
 
 Damage and sharing:
 - `list`, `preview`, `grow`, `put` and `remove` fail on a volume with a broken chain, a lost cluster,
